@@ -1,0 +1,37 @@
+// These tests run the real main on a simulated machine.
+import server/scenarios { CommandResult, run_command, start_command }
+
+fn with_job(scene: fn()) {
+  scenarios.run(
+    main,
+    autostart: false,
+    files: [("job/in.csv", "a"), ("job/logs/run.log", "b")],
+    scene,
+  )
+}
+
+test "every file and folder is on the timeline" with scenarios {
+  with_job(() => {
+    shown = run_command("show job")
+    expect shown.exit_code == 0
+    for name in ["./", "in.csv", "logs/", "logs/run.log"] {
+      expect shown.stdout.contains("  {name}\n")
+    }
+  })
+}
+
+test "a folder that can't be opened is an error" with scenarios {
+  with_job(() => {
+    expect run_command("show gone")
+      == CommandResult { exit_code: 2, stderr: "timeline: \"gone\": no such file or folder\n" }
+    expect run_command("show job/in.csv").exit_code == 2
+  })
+}
+
+test "a reader that goes away ends the tool with 141" with scenarios {
+  with_job(() => {
+    process = start_command("show job")
+    process.close_output()
+    expect process.wait_for_exit(1m) == 141
+  })
+}

@@ -1,0 +1,36 @@
+// The names of files inside the folder under review.
+import system
+
+// A path from the top of the folder, such as logs/run.log, as `system.decode_file_name` spells it.
+pub type Name = Text
+
+pub const top = "."
+
+pub fn of_path(relative_path: [u8]) -> Name {
+  if relative_path.is_empty() { top } else { system.decode_file_name(relative_path) }
+}
+
+// Quotes a name as bash would read it, so that it can't pass for a line of the report or control
+// the terminal, and so that the reviewer can paste it into a command.
+pub fn show(name: Str) -> Text {
+  if name.chars.all(char => is_plain(char)) { return name }
+  if not name.chars.any(char => needs_escape(char)) { return "'{name}'" }
+
+  var shown = "$'"
+  for char in name.chars {
+    if needs_escape(char) or char == '\\' {
+      for byte in system.raw_name_bytes("{char}") { shown.add("\\x{Int(byte).hex(2)}") }
+    } else {
+      shown.push_char(char)
+    }
+  }
+
+  shown + "'"
+}
+
+fn needs_escape(char: Char) -> Bool { char.is_unsafe_to_print() or char == '\'' }
+
+fn is_plain(char: Char) -> Bool {
+  if Int(char) >= 0x80 { return not char.is_unsafe_to_print() }
+  char is 'a'..='z' | 'A'..='Z' | '0'..='9' | '.' | '_' | '-' | '/' | '+' | '=' | ':' | '@' | '%'
+}

@@ -1,0 +1,32 @@
+// Lays out the evidence for a reviewer to read.
+import system
+import ./evidence { Evidence, File }
+import ./names
+import ./times { Stamp }
+
+pub fn write<E>(found: Evidence, print: fn(Str) fails E) {
+  print("TIMELINE (UTC)")
+  events = found.files.flat_map(file => [
+    (file.status.modified, label(file), Stamp.modified.name),
+    (file.status.changed, label(file), Stamp.changed.name),
+  ])
+  for (at, name, stamp) in events.sorted() {
+    print("  {times.show(at)}  {stamp.pad_end(8)}  {name}")
+  }
+
+  for unread in found.unread {
+    print("Couldn't read {names.show(unread.name)}: {unread.reason}")
+  }
+}
+
+table suffix(kind: system.FileKind) -> Str {
+  :file                         => ""
+  :folder                       => "/"
+  :link                         => " (symbolic link)"
+  :pipe                         => " (pipe)"
+  :socket                       => " (socket)"
+  :char_device or :block_device => " (device)"
+  :unknown                      => " (unknown kind)"
+}
+
+fn label(file: File) -> Text { names.show(file.name) + suffix(file.status.kind) }

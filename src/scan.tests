@@ -1,0 +1,38 @@
+import system { Disk, FakeDisk, FileTime, Fs }
+import unix { FileControl, FileInfo }
+
+fn job_disk() -> FakeDisk {
+  var disk = FakeDisk.new()
+  for path in ["job/in.csv", "job/logs/run.log", "elsewhere/secret"] { disk.files[path] = [] }
+  disk
+}
+
+with Fs, Disk, FileInfo, FileControl = job_disk()
+
+fn names_in(found: Evidence) -> List<Text> { found.files.map(file => file.name) }
+
+test "times keep their nanoseconds" {
+  set = FileTime.from_seconds(1_700_000_000, 123_456_789)
+  file_details.set_times("job/in.csv", set, set)
+  expect scan("job").files[1].status.modified == 1_700_000_000_123_456_789
+}
+
+test "a link is an entry of its own, and isn't followed" {
+  file_details.make_symlink("../elsewhere", "job/out")
+  found = scan("job")
+  expect names_in(found) == [".", "in.csv", "logs", "logs/run.log", "out"]
+  expect found.files[4].status.kind == :link
+}
+
+test "a folder that can't be listed is recorded, and the scan goes on" {
+  Fs.files["job/out.csv"] = []
+  file_details.chmod("job/logs", 0)
+  found = scan("job")
+  expect names_in(found) == [".", "in.csv", "logs", "out.csv"]
+  expect found.unread == [Unread { name: "logs", reason: :denied }]
+}
+
+test "a name in a folder that can't be searched is recorded" {
+  file_details.chmod("job/logs", 0o400)
+  expect scan("job").unread == [Unread { name: "logs/run.log", reason: :denied }]
+}

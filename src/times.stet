@@ -1,0 +1,33 @@
+// Points in time at the precision of a file's timestamps, and how they're written.
+import system { FileTime }
+import time
+
+pub const microsecond = 1_000
+pub const millisecond = 1_000_000
+pub const second = 1_000_000_000
+
+// A file's time is any 64-bit count of seconds, and those all fit in 94 bits of nanoseconds.
+const farthest: i128 = 1 << 94
+
+// Nanoseconds since 1970. An Int would end in 2262, and `touch` can set a later time than that.
+pub type Instant = i128 where -farthest <= it <= farthest
+
+// Which of a file's three times is meant, in the order that ordinary writing sets them.
+pub type Stamp = born | modified | changed
+
+pub fn of_file_time(file_time: FileTime) -> Instant {
+  i128(file_time.seconds) * second + file_time.subsecond_nanos
+}
+
+// Writes a time in UTC. One that's outside the years 0 to 9999 is written as seconds since 1970.
+pub fn show(at: Instant) -> Text {
+  if not (time.min_millis <= at.floor_div(millisecond) <= time.max_millis) {
+    sign = if at < 0 { "-" } else { "" }
+    return "@{sign}{at.abs() / second}.{Int(at.abs() % second).zero_pad(9)}"
+  }
+
+  moment = Moment.from_seconds(Int(at.floor_div(second)))
+  of_day = time.time_of_day(moment)
+  clock = "{of_day.hour.zero_pad(2)}:{of_day.minute.zero_pad(2)}:{of_day.second.zero_pad(2)}"
+  "{time.date(moment)} {clock}.{Int(at.floor_mod(second)).zero_pad(9)}"
+}

@@ -1,0 +1,18 @@
+test "a time is shown to the nanosecond" {
+  expect show(0) == "1970-01-01 00:00:00.000000000"
+  expect show(1_799_213_886_877_777_104) == "2027-01-06 05:38:06.877777104"
+  expect show(-1) == "1969-12-31 23:59:59.999999999"
+}
+
+test "the farthest times that a disk can hold are shown too" {
+  last_of_9999 = of_file_time(FileTime.from_seconds(253_402_300_799, 999_999_999))
+  expect show(last_of_9999) == "9999-12-31 23:59:59.999999999"
+  expect show(last_of_9999 + 1) == "@253402300800.000000000"
+  expect show(of_file_time(FileTime.from_seconds(Int.min_value(), 1)))
+    == "@-9223372036854775807.999999999"
+}
+
+test "different times never look the same" (seconds: Int, nanos: u16) {
+  at = of_file_time(FileTime.from_seconds(seconds, nanos))
+  expect show(at) != show(at + 1)
+}

@@ -1,0 +1,36 @@
+#!/bin/sh
+# Tests the output and exit codes of the built program, $PROGRAM. It runs in an empty folder.
+set -eu
+
+# Runs a command, saves what it prints in the files out and err, and checks its exit code.
+expect_exit() {
+  expected_code=$1
+  shift
+  code=0
+  "$@" > out 2> err || code=$?
+  if [ "$code" != "$expected_code" ]; then
+    echo "$*: expected exit code $expected_code, but got $code: $(cat err)"
+    exit 1
+  fi
+}
+
+expect_text() {
+  grep -qF -- "$2" "$1" || { echo "expected '$2' in $1, but got: $(cat "$1")"; exit 1; }
+}
+
+expect_no_text() {
+  if grep -F -- "$2" "$1"; then echo "didn't expect '$2' in $1"; exit 1; fi
+}
+
+mkdir -p job/logs elsewhere
+touch -d '2020-02-03 04:05:06.123456789 UTC' job/logs/run.log
+touch elsewhere/secret
+ln -s ../elsewhere job/out
+
+expect_exit 0 "$PROGRAM" show job
+expect_text out '2020-02-03 04:05:06.123456789  modified'
+expect_text out 'out (symbolic link)'
+expect_no_text out secret
+
+expect_exit 2 "$PROGRAM" show missing
+expect_text err 'no such file or folder'
