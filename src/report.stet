@@ -14,9 +14,25 @@ pub fn write<E>(found: Evidence, print: fn(Str) fails E) {
     print("  {times.show(at)}  {stamp.pad_end(8)}  {name}")
   }
 
+  print_section("HARD LINKS", found.files.filter_map(file => hard_links(file)), print)
+
   for unread in found.unread {
     print("Couldn't read {names.show(unread.name)}: {unread.reason}")
   }
+}
+
+// A section with nothing to say is left out.
+fn print_section<E>(title: Str, lines: [Text], print: fn(Str) fails E) {
+  if lines.is_empty() { return }
+
+  print("")
+  print(title)
+  for line in lines { print("  {line}") }
+}
+
+fn hard_links(file: File) -> Text? {
+  if file.other_names.is_empty() { return none }
+  "{label(file)} is also {file.other_names.map(name => names.show(name)).join(", ")}"
 }
 
 table suffix(kind: system.FileKind) -> Str {

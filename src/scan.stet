@@ -3,30 +3,37 @@ import file_details
 import file_trees
 import io
 import unix { Metadata }
-import ./evidence { Evidence, File, Status, Unread }
+import ./evidence { Evidence, FileId, Sighting, Status, Unread }
 import ./names
 import ./times
 
+// What one walk through the folder came across.
+data Look { sightings: List<Sighting>, unread: List<Unread> = [] }
+
 // Fails if the folder itself can't be read. Trouble further down is recorded in the evidence.
 pub fn scan(folder: Path) -> Evidence {
-  top = io.Folder.open_to_read(folder)
-  top_file = File { name: names.top, status: status_of(file_details.metadata_of(top)) }
-  var found = Evidence { files: [top_file], unread: [] }
+  seen = look(io.Folder.open_to_read(folder))
+  Evidence { files: evidence.files_from(seen.sightings), unread: seen.unread }
+}
+
+fn look(top: io.Folder) -> Look {
+  top_status = status_of(file_details.metadata_of(top))
+  var seen = Look { sightings: [Sighting { name: names.top, status: top_status }] }
 
   file_trees.walk_in(top, entry => {
     name = names.of_path(entry.relative_path)
     match entry.event {
-      :found(_) => _ = found.files.push(File { name, status: examine(entry) }) catch e {
-        found.unread.push(Unread { name, reason: e.reason })
+      :found(_) => _ = seen.sightings.push(Sighting { name, status: examine(entry) }) catch e {
+        seen.unread.push(Unread { name, reason: e.reason })
       }
-      :failed(reason) => found.unread.push(Unread { name, reason })
+      :failed(reason) => seen.unread.push(Unread { name, reason })
       :leaving(_) => {}
     }
 
     :enter
   })
 
-  found
+  seen
 }
 
 fn examine(entry: file_trees.WalkEntry) -> Status {
@@ -35,7 +42,9 @@ fn examine(entry: file_trees.WalkEntry) -> Status {
 
 fn status_of(metadata: Metadata) -> Status {
   Status {
+    id: FileId { device: metadata.device, inode: metadata.inode },
     kind: metadata.kind,
+    links: metadata.links,
     modified: times.of_file_time(metadata.modified),
     changed: times.of_file_time(metadata.changed),
   }

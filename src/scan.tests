@@ -36,3 +36,10 @@ test "a name in a folder that can't be searched is recorded" {
   file_details.chmod("job/logs", 0o400)
   expect scan("job").unread == [Unread { name: "logs/run.log", reason: :denied }]
 }
+
+test "hard links are one file" {
+  file_details.make_hard_link("job/in.csv", "job/logs/input")
+  found = scan("job")
+  expect names_in(found) == [".", "in.csv", "logs", "logs/run.log"]
+  expect found.files[1].other_names == ["logs/input"]
+}

@@ -26,11 +26,14 @@ mkdir -p job/logs elsewhere
 touch -d '2020-02-03 04:05:06.123456789 UTC' job/logs/run.log
 touch elsewhere/secret
 ln -s ../elsewhere job/out
+ln job/logs/run.log job/same.log
 
 expect_exit 0 "$PROGRAM" show job
 expect_text out '2020-02-03 04:05:06.123456789  modified'
 expect_text out 'out (symbolic link)'
 expect_no_text out secret
+expect_text out 'logs/run.log is also same.log'
+[ "$(grep -c '2020-02-03 .* modified .*\.log' out)" = 1 ]
 
 expect_exit 2 "$PROGRAM" show missing
 expect_text err 'no such file or folder'
