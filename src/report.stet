@@ -6,12 +6,15 @@ import ./times { Stamp }
 
 pub fn write<E>(found: Evidence, print: fn(Str) fails E) {
   print("TIMELINE (UTC)")
-  events = found.files.flat_map(file => [
-    (file.status.modified, label(file), Stamp.modified.name),
-    (file.status.changed, label(file), Stamp.changed.name),
-  ])
-  for (at, name, stamp) in events.sorted() {
-    print("  {times.show(at)}  {stamp.pad_end(8)}  {name}")
+  var events = List<(times.Instant, Text, Stamp)>()
+  for file in found.files {
+    for stamp in Stamp.all {
+      if file.time(stamp) is some(at) { events.push((at, label(file), stamp)) }
+    }
+  }
+
+  for (at, name, stamp) in events.sorted_by(event => event.0) {
+    print("  {times.show(at)}  {stamp.name.pad_end(8)}  {name}")
   }
 
   print_section("HARD LINKS", found.files.filter_map(file => hard_links(file)), print)

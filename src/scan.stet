@@ -2,10 +2,11 @@
 import file_details
 import file_trees
 import io
-import unix { Metadata }
-import ./evidence { Evidence, FileId, Sighting, Status, Unread }
-import ./names
-import ./times
+import system { OpenFile }
+import unix { FileInfo, Metadata }
+import ./evidence { Birth, Evidence, FileId, Sighting, Status, Unread }
+import ./names { Name }
+import ./times { Instant }
 
 // What one walk through the folder came across.
 data Look { sightings: List<Sighting>, unread: List<Unread> = [] }
@@ -18,12 +19,14 @@ pub fn scan(folder: Path) -> Evidence {
 
 fn look(top: io.Folder) -> Look {
   top_status = status_of(file_details.metadata_of(top))
-  var seen = Look { sightings: [Sighting { name: names.top, status: top_status }] }
+  var seen = Look {
+    sightings: [Sighting { name: names.top, status: top_status, birth: birth_of(top.handle) }],
+  }
 
   file_trees.walk_in(top, entry => {
     name = names.of_path(entry.relative_path)
     match entry.event {
-      :found(_) => _ = seen.sightings.push(Sighting { name, status: examine(entry) }) catch e {
+      :found(_) => _ = seen.sightings.push(examine(entry, name)) catch e {
         seen.unread.push(Unread { name, reason: e.reason })
       }
       :failed(reason) => seen.unread.push(Unread { name, reason })
@@ -36,8 +39,28 @@ fn look(top: io.Folder) -> Look {
   seen
 }
 
-fn examine(entry: file_trees.WalkEntry) -> Status {
-  status_of(file_trees.metadata_of(entry) else fail file_trees.error_at(entry, :missing))
+fn examine(entry: file_trees.WalkEntry, name: Name) -> Sighting {
+  metadata = file_trees.metadata_of(entry) else fail file_trees.error_at(entry, :missing)
+  Sighting { name, status: status_of(metadata), birth: birth_by_opening(entry, metadata) }
+}
+
+// The system gives a birth time only for an open file. Opening a regular file or a folder changes
+// none of its times. But opening a pipe would wake a waiting writer, and a device may do anything.
+fn birth_by_opening(entry: file_trees.WalkEntry, metadata: Metadata) -> Birth {
+  if metadata.kind is not :file | :folder { return :unavailable }
+
+  {
+    opened = file_trees.open_entry(entry) else return :unavailable
+    is_same = file_details.metadata_of(opened).is_same_file(metadata)
+    if is_same { birth_of(opened.handle) } else { Birth.unavailable }
+  } catch io.Error(_) {
+    :unavailable
+  }
+}
+
+fn birth_of(opened: OpenFile) -> Birth {
+  :ok(identity) = FileInfo.id_of(opened) else return :unavailable
+  evidence.birth_from(identity.created.map(nanos => Instant(nanos)))
 }
 
 fn status_of(metadata: Metadata) -> Status {

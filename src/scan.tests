@@ -1,5 +1,5 @@
 import system { Disk, FakeDisk, FileTime, Fs }
-import unix { FileControl, FileInfo }
+import unix { FileControl, FileIdentity, FileInfo }
 
 fn job_disk() -> FakeDisk {
   var disk = FakeDisk.new()
@@ -42,4 +42,23 @@ test "hard links are one file" {
   found = scan("job")
   expect names_in(found) == [".", "in.csv", "logs", "logs/run.log"]
   expect found.files[1].other_names == ["logs/input"]
+}
+
+test "a birth time is the system's, or else unknown" {
+  for created in [some(5), none, some(0)] {
+    FileInfo.id_of.answer_next(:ok(FileIdentity { mount: 1, created }))
+  }
+
+  FileInfo.id_of.answer_next(:unsupported)
+  expect scan("job").files.map(file => file.birth)
+    == [:at(5), :not_recorded, :not_recorded, :unavailable]
+}
+
+test "a pipe is never opened" {
+  _ = scan("job")
+  opens_without_pipe = Disk.open.calls.size
+  file_details.make_pipe("job/pipe", 0o600)
+  opens_before = Disk.open.calls.size
+  expect names_in(scan("job")).has("pipe")
+  expect Disk.open.calls.size - opens_before == opens_without_pipe
 }

@@ -35,5 +35,12 @@ expect_no_text out secret
 expect_text out 'logs/run.log is also same.log'
 [ "$(grep -c '2020-02-03 .* modified .*\.log' out)" = 1 ]
 
+# The system's own account of a birth time, in the report's format.
+birth_of() { TZ=UTC stat -c %w "$1" | cut -c 1-29; }
+
+if [ "$(birth_of job)" != - ]; then
+  expect_text out "$(birth_of job/logs/run.log)  born"
+fi
+
 expect_exit 2 "$PROGRAM" show missing
 expect_text err 'no such file or folder'
