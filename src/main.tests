@@ -1,16 +1,22 @@
 // These tests run the real main on a simulated machine.
+import exec { Exec }
 import server/scenarios { CommandResult, run_command, start_command }
+
+with scenarios
 
 fn with_job(scene: fn()) {
   scenarios.run(
     main,
     autostart: false,
     files: [("job/in.csv", "a"), ("job/logs/run.log", "b")],
-    scene,
+    () => {
+      Exec.only_scripts = true  // This machine has no `stat`.
+      scene()
+    },
   )
 }
 
-test "every file and folder is on the timeline" with scenarios {
+test "every file and folder is on the timeline" {
   with_job(() => {
     shown = run_command("show job")
     expect shown.exit_code == 0
@@ -20,7 +26,7 @@ test "every file and folder is on the timeline" with scenarios {
   })
 }
 
-test "a folder that can't be opened is an error" with scenarios {
+test "a folder that can't be opened is an error" {
   with_job(() => {
     expect run_command("show gone")
       == CommandResult { exit_code: 2, stderr: "timeline: \"gone\": no such file or folder\n" }
@@ -28,7 +34,7 @@ test "a folder that can't be opened is an error" with scenarios {
   })
 }
 
-test "a reader that goes away ends the tool with 141" with scenarios {
+test "a reader that goes away ends the tool with 141" {
   with_job(() => {
     process = start_command("show job")
     process.close_output()

@@ -6,6 +6,7 @@ import system { OpenFile }
 import unix { FileInfo, Metadata }
 import ./evidence { Birth, Evidence, FileId, Sighting, Status, Unread }
 import ./names { Name }
+import ./stat_tool
 import ./times { Instant }
 
 // What one walk through the folder came across.
@@ -13,7 +14,8 @@ data Look { sightings: List<Sighting>, unread: List<Unread> = [] }
 
 // Fails if the folder itself can't be read. Trouble further down is recorded in the evidence.
 pub fn scan(folder: Path) -> Evidence {
-  seen = look(io.Folder.open_to_read(folder))
+  var seen = look(io.Folder.open_to_read(folder))
+  stat_tool.fill_in_births(folder, edit seen.sightings)
   Evidence { files: evidence.files_from(seen.sightings), unread: seen.unread }
 }
 

@@ -1,5 +1,7 @@
+import exec { Exec, FakeExec, FakeStreams, Script, Scripts }
+import net { Net }
 import system { Disk, FakeDisk, FileTime, Fs }
-import unix { FileControl, FileIdentity, FileInfo }
+import unix { FakeProcess, Process, FileControl, FileIdentity, FileInfo }
 
 fn job_disk() -> FakeDisk {
   var disk = FakeDisk.new()
@@ -7,7 +9,16 @@ fn job_disk() -> FakeDisk {
   disk
 }
 
-with Fs, Disk, FileInfo, FileControl = job_disk()
+fn silent_stat() -> FakeExec {
+  var programs = FakeExec.new()
+  programs.register("stat", Script {})
+  programs
+}
+
+with Fs, Disk, FileInfo, FileControl = job_disk(),
+  Exec, Scripts = silent_stat(),
+  Net = FakeStreams.new(),
+  Process = FakeProcess.new()
 
 fn names_in(found: Evidence) -> List<Text> { found.files.map(file => file.name) }
 

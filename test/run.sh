@@ -40,6 +40,14 @@ birth_of() { TZ=UTC stat -c %w "$1" | cut -c 1-29; }
 
 if [ "$(birth_of job)" != - ]; then
   expect_text out "$(birth_of job/logs/run.log)  born"
+
+  # Only `stat` can tell when these were born. Their names mustn't be taken for options.
+  mkdir ./-odd
+  mkfifo ./-odd/-
+  ln -s nowhere "./-odd/$(printf 'a\377')"
+  expect_exit 0 "$PROGRAM" show -- -odd
+  [ "$(grep -c 'born.* - (pipe)' out)" = 1 ]
+  [ "$(grep -c 'born.*xff. (symbolic link)' out)" = 1 ]
 fi
 
 expect_exit 2 "$PROGRAM" show missing
