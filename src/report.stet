@@ -1,10 +1,20 @@
 // Lays out the evidence for a reviewer to read.
 import system
+import ./clocks { DiskClock }
 import ./evidence { Evidence, File }
 import ./names
 import ./times { Stamp }
 
 pub fn write<E>(found: Evidence, print: fn(Str) fails E) {
+  print("CLOCK (estimated from the times themselves)")
+  for device, clock in clocks.estimate(found.files) {
+    first = found.files.first_where(file => file.status.id.device == device)
+      else panic("a clock is estimated only for a disk with a file on it")
+    print("  On the disk of {label(first)}")
+    for line in describe_clock(clock) { print("    {line}") }
+  }
+
+  print("")
   print("TIMELINE (UTC)")
   var events = List<(times.Instant, Text, Stamp)>()
   for file in found.files {
@@ -22,6 +32,19 @@ pub fn write<E>(found: Evidence, print: fn(Str) fails E) {
   for unread in found.unread {
     print("Couldn't read {names.show(unread.name)}: {unread.reason}")
   }
+}
+
+fn describe_clock(clock: DiskClock) -> List<Text> {
+  grids = clock.grids.map((stamp, grid) => "{stamp.name} {times.show_span(grid.nanos)}")
+  tick = times.show_span(clock.tick.nanos)
+  [
+    "Times are stored in steps of: {grids.join(", ")}.",
+    if clock.tick == :assumed {
+      "No regular tick shows in them, so {tick} is allowed for, the coarsest that Linux has."
+    } else {
+      "The clock ticked about every {tick}."
+    },
+  ]
 }
 
 // A section with nothing to say is left out.

@@ -31,3 +31,22 @@ pub fn show(at: Instant) -> Text {
   clock = "{of_day.hour.zero_pad(2)}:{of_day.minute.zero_pad(2)}:{of_day.second.zero_pad(2)}"
   "{time.date(moment)} {clock}.{Int(at.floor_mod(second)).zero_pad(9)}"
 }
+
+// Writes a length of time roughly, rounded down.
+pub fn show_span(nanos: i128) -> Text {
+  require nanos >= 0
+
+  seconds = nanos / second
+  if seconds >= 86_400 { return "{seconds / 86_400} d {seconds % 86_400 / 3_600} h" }
+  if seconds >= 3_600 { return "{seconds / 3_600} h {seconds % 3_600 / 60} min" }
+  if seconds >= 60 { return "{seconds / 60} min {seconds % 60} s" }
+  if nanos >= second { return "{in_tenths(nanos, second)} s" }
+  if nanos >= millisecond { return "{in_tenths(nanos, millisecond)} ms" }
+  if nanos >= microsecond { return "{in_tenths(nanos, microsecond)} us" }
+  "{nanos} ns"
+}
+
+fn in_tenths(nanos: i128, unit: Int) -> Text {
+  tenths = nanos % unit * 10 / unit
+  if tenths == 0 { "{nanos / unit}" } else { "{nanos / unit}.{tenths}" }
+}

@@ -16,3 +16,13 @@ test "different times never look the same" (seconds: Int, nanos: u16) {
   at = of_file_time(FileTime.from_seconds(seconds, nanos))
   expect show(at) != show(at + 1)
 }
+
+test "a span is shown in units that suit it" {
+  expect show_span(0) == "0 ns"
+  expect show_span(1_999) == "1.9 us"
+  expect show_span(4 * millisecond) == "4 ms"
+  expect show_span(60 * second - 1) == "59.9 s"
+  expect show_span(192 * second) == "3 min 12 s"
+  expect show_span(7_380 * second) == "2 h 3 min"
+  expect show_span(90_000 * second) == "1 d 1 h"
+}

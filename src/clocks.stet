@@ -1,0 +1,112 @@
+// Estimates how coarse each disk's clock was, from the times that it left behind.
+//
+// A timestamp is coarse in two ways. The kernel reads a clock that may move only once per *tick*,
+// and the file system then stores that reading on a *grid*, such as whole seconds.
+import ./evidence { File }
+import ./times { Instant, Stamp, microsecond, millisecond, second }
+
+// The grids that file systems use, finest first. Each divides the next.
+pub table Grid        | nanos: Int {
+  nanosecond          | 1
+  hundred_nanoseconds | 100
+  one_microsecond     | microsecond
+  one_millisecond     | millisecond
+  ten_milliseconds    | 10 * millisecond
+  one_second          | second
+  two_seconds         | 2 * second
+}
+
+// The ticks that kernels use, coarsest first. `assumed` is the coarsest that Linux has, and stands
+// in when the times show none of them.
+pub table Tick | nanos: Int {
+  hz_64        | 15_625_000
+  hz_100       | 10_000_000
+  hz_250       | 4_000_000
+  hz_300       | 3_333_333
+  hz_1000      | 1_000_000
+  assumed      | 10_000_000
+}
+
+// A disk may keep each kind of time on its own grid, as FAT does. A kind that no file has is
+// absent.
+pub data DiskClock { tick: Tick, grids: Map<Stamp, Grid> }
+
+// Returns the clock of each device.
+pub fn estimate(files: [File]) -> Map<Int, DiskClock> {
+  var samples = Map<Int, Map<Stamp, List<Instant>>>()
+  for file in files {
+    edit of_disk = samples.get_or_insert(file.status.id.device, Map())
+    for stamp in Stamp.all {
+      if file.time(stamp) is some(at) { of_disk.get_or_insert(stamp, []).push(at) }
+    }
+  }
+
+  Map.of_pairs(samples.map((device, of_disk) => (device, clock_of(of_disk))))
+}
+
+fn clock_of(samples: Map<Stamp, List<Instant>>) -> DiskClock {
+  // Any program can set a modification time, so those say nothing of the kernel's tick.
+  var readings = List<Instant>()
+  for stamp, instants in samples {
+    if stamp != :modified { readings.extend(instants) }
+  }
+
+  DiskClock {
+    tick: tick_of(readings),
+    grids: Map.of_pairs(samples.map((stamp, instants) => (stamp, grid_of(instants)))),
+  }
+}
+
+// Returns the coarsest grid that all of the times are on. A few times may be on a coarser one than
+// their disk's by chance, which only makes for more ties.
+fn grid_of(instants: [Instant]) -> Grid {
+  claim is_on(instants, result)
+
+  // The estimate is never finer than the grid that the disk really has.
+  claim every real: Grid {
+    if is_on(instants, real) { result.nanos >= real.nanos }
+  }
+
+  var coarsest = Grid.nanosecond
+  for grid in Grid.all {
+    if is_on(instants, grid) { coarsest = grid }
+  }
+
+  coarsest
+}
+
+fn is_on(instants: [Instant], grid: Grid) -> Bool { instants.all(at => at % grid.nanos == 0) }
+
+// Shorter gaps come from kernels that sometimes read a finer clock. Over longer ones, the clock's
+// drift would hide the tick.
+const shortest_gap = 500 * microsecond
+const longest_gap = 200 * millisecond
+const drift_allowed = 30 * microsecond
+const gaps_needed = 5
+
+// Readings of a ticking clock are a whole number of ticks apart. Returns the coarsest tick that
+// explains at least three quarters of the gaps between neighboring readings.
+fn tick_of(take readings: List<Instant>) -> Tick {
+  readings.sort()
+  var gaps = List<Int>()
+  for index in 1..readings.size {
+    gap = readings[index] - readings[index - 1]
+    if shortest_gap <= gap <= longest_gap { gaps.push(Int(gap)) }
+  }
+
+  if gaps.size < gaps_needed { return :assumed }
+
+  // Times on a grid are whole steps of it apart anyway, so a tick no coarser than that can't show.
+  grid = grid_of(readings)
+  for tick in Tick.all {
+    explained = gaps.count(gap => is_whole_ticks(gap, tick))
+    if tick.nanos > grid.nanos and explained * 4 >= gaps.size * 3 { return tick }
+  }
+
+  :assumed
+}
+
+fn is_whole_ticks(gap: Int, tick: Tick) -> Bool {
+  over = gap % tick.nanos
+  min(over, tick.nanos - over) <= drift_allowed
+}
