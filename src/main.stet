@@ -2,6 +2,7 @@
 import cli
 import io
 import ./report
+import ./review { Review }
 import ./scan
 
 // Reconstructs the order of events in a failed job's folder from its files' timestamps.
@@ -14,9 +15,9 @@ const incomplete: u8 = 1
 const trouble: u8 = 2
 
 fn show(folder: Path) -> u8 {
-  found = scan.scan(folder)
-  io.with_stdout(add => report.write(found, line => add("{line}\n")))
-  if found.unread.is_empty() { 0 } else { incomplete }
+  review = Review(scan.scan(folder))
+  io.with_stdout(add => report.write(review, line => add("{line}\n")))
+  if review.found.unread.is_empty() { 0 } else { incomplete }
 }
 
 fn main() -> u8 {

@@ -1,37 +1,68 @@
 // Lays out the evidence for a reviewer to read.
 import system
 import ./clocks { DiskClock }
-import ./evidence { Evidence, File }
+import ./evidence { File }
 import ./names
-import ./times { Stamp }
+import ./review { Event, Review }
+import ./timeline
+import ./times
 
-pub fn write<E>(found: Evidence, print: fn(Str) fails E) {
+pub fn write<E>(review: Review, print: fn(Str) fails E) {
+  print_clocks(review, print)
+  print_timeline(review, print)
+  print_section("HARD LINKS", review.found.files.filter_map(file => hard_links(file)), print)
+
+  for unread in review.found.unread {
+    print("Couldn't read {names.show(unread.name)}: {unread.reason}")
+  }
+}
+
+fn print_clocks<E>(review: Review, print: fn(Str) fails E) {
   print("CLOCK (estimated from the times themselves)")
-  for device, clock in clocks.estimate(found.files) {
-    first = found.files.first_where(file => file.status.id.device == device)
+  for device, clock in review.clocks {
+    first = review.found.files.first_where(file => file.status.id.device == device)
       else panic("a clock is estimated only for a disk with a file on it")
     print("  On the disk of {label(first)}")
     for line in describe_clock(clock) { print("    {line}") }
   }
 
+  if review.clocks.size > 1 {
+    print("  The order of events on different disks holds only if their clocks agreed.")
+  }
+}
+
+fn print_timeline<E>(review: Review, print: fn(Str) fails E) {
   print("")
   print("TIMELINE (UTC)")
-  var events = List<(times.Instant, Text, Stamp)>()
-  for file in found.files {
-    for stamp in Stamp.all {
-      if file.time(stamp) is some(at) { events.push((at, label(file), stamp)) }
-    }
-  }
+  var previous: times.Instant? = none
+  timeline.arrange(review.events()).each_step((number, step) => {
+    events = step.sorted_by(event => (event.at, event.file, Int(event.stamp)))
 
-  for (at, name, stamp) in events.sorted_by(event => event.0) {
-    print("  {times.show(at)}  {stamp.name.pad_end(8)}  {name}")
-  }
+    // A file's events that have the very same time share a row.
+    rows = events.chunks_by(event => (event.at, event.file)).map(row => describe_row(review, row))
 
-  print_section("HARD LINKS", found.files.filter_map(file => hard_links(file)), print)
+    var heading = "  Step {number}"
+    if previous is some(at) { heading += ", {times.show_span(events[0].at - at)} later" }
+    if rows.size > 1 { heading += ": {describe_ties(events)}" }
+    print(heading)
+    for row in rows { print(row) }
+    previous = events[events.size - 1].at
+  })
+}
 
-  for unread in found.unread {
-    print("Couldn't read {names.show(unread.name)}: {unread.reason}")
-  }
+fn describe_ties(step: [Event]) -> Text {
+  if timeline.are_all_tied(step) { return "tied, so their order is unknown" }
+
+  widest = step.map(event => event.window.latest - event.window.earliest).max()
+    else panic("a chain has events")
+  "a chain of ties, in which rows within {times.show_span(widest)} may be in either order"
+}
+
+const all_stamps = "born, modified, changed"
+
+fn describe_row(review: Review, row: [Event]) -> Text {
+  stamps = row.map(event => event.stamp.name).join(", ").pad_end(all_stamps.size)
+  "    {times.show(row[0].at)}  {stamps}  {label(review.found.files[row[0].file])}"
 }
 
 fn describe_clock(clock: DiskClock) -> List<Text> {

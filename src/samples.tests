@@ -1,5 +1,6 @@
 // Made-up evidence, for the tests of several modules.
-import ./evidence { Birth, File, FileId, Status }
+import ./evidence { Birth, Evidence, File, FileId, Status }
+import ./review { Review }
 import ./times { Instant, second }
 
 // 2027-01-05 02:00:00.123456789
@@ -18,3 +19,5 @@ pub fn file(
   birth: Birth = if born is some(at) { :at(at) } else { :not_recorded }
   File { name, status: Status { id, kind: :file, links: 1, modified, changed }, birth }
 }
+
+pub fn review_of(take files: List<File>) -> Review { Review(Evidence { files, unread: [] }) }
