@@ -7,7 +7,14 @@ import ./times { Instant, Stamp }
 pub data FileId { device: Int, inode: Int }
 
 // What the system said about a file at one moment.
-pub data Status { id: FileId, kind: FileKind, links: Int, modified: Instant, changed: Instant }
+pub data Status {
+  id: FileId,
+  kind: FileKind,
+  size: Int,
+  links: Int,
+  modified: Instant,
+  changed: Instant,
+}
 
 // `not_recorded` means that the system was asked and has none, and `unavailable` that it couldn't
 // be asked.
@@ -16,13 +23,30 @@ pub type Birth = at(Instant) | not_recorded | unavailable
 // A name that the walk came across, and what was there.
 pub data Sighting { name: Name, status: Status, birth: Birth = :unavailable }
 
-// A file of any kind, including a folder or a symbolic link, under the first name it was found by.
-pub data File { name: Name, other_names: List<Name> = [], status: Status, birth: Birth }
+// How a file is known to have changed during the scan.
+pub type Disturbance =
+  | differs(Status)      // It was seen again, with this status.
+  | names_differ         // The two looks found it under different names.
+  | appeared             // Only the second look found it.
+  | vanished             // Only the first look found it.
+  | changed_after_start  // Both looks agree, but on a change time that's within the scan.
+
+// A file of any kind, including a folder or a symbolic link, as it was first seen.
+pub data File {
+  name: Name,
+  other_names: List<Name> = [],
+  status: Status,
+  birth: Birth,
+  disturbance: Disturbance? = none,
+}
 
 // A name that couldn't be examined, or a folder that couldn't be listed.
 pub data Unread { name: Name, reason: FsError }
 
-pub data Evidence { files: List<File>, unread: List<Unread> }
+// When the scan ran, by this machine's clock.
+pub data Period { started: Instant, ended: Instant }
+
+pub data Evidence { files: List<File>, unread: List<Unread>, period: Period }
 
 // Tools and disk images write zero where they have no birth time.
 pub fn birth_from(reported: Instant?) -> Birth {
@@ -38,22 +62,4 @@ pub fn File.time(self, stamp: Stamp) -> Instant? {
     :modified => @status.modified
     :changed => @status.changed
   }
-}
-
-// Gathers the sightings of each file, in the order that the files were first seen.
-pub fn files_from(sightings: [Sighting]) -> List<File> {
-  var files = Map<FileId, File>()
-  for sighting in sightings {
-    if edit files.get(sighting.status.id) is some(file) {
-      file.other_names.push(sighting.name)
-    } else {
-      files[sighting.status.id] = File {
-        name: sighting.name,
-        status: sighting.status,
-        birth: sighting.birth,
-      }
-    }
-  }
-
-  files.values()
 }

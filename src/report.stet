@@ -10,7 +10,16 @@ import ./times
 pub fn write<E>(review: Review, print: fn(Str) fails E) {
   print_clocks(review, print)
   print_timeline(review, print)
-  print_section("HARD LINKS", review.found.files.filter_map(file => hard_links(file)), print)
+  print_section(
+    "CHANGED DURING THE SCAN",
+    review.found.files.filter_map(file => disturbance(file)),
+    print,
+  )
+  print_section(
+    "FILES WITH SEVERAL NAMES",
+    review.found.files.filter_map(file => hard_links(file)),
+    print,
+  )
 
   for unread in review.found.unread {
     print("Couldn't read {names.show(unread.name)}: {unread.reason}")
@@ -62,7 +71,9 @@ const all_stamps = "born, modified, changed"
 
 fn describe_row(review: Review, row: [Event]) -> Text {
   stamps = row.map(event => event.stamp.name).join(", ").pad_end(all_stamps.size)
-  "    {times.show(row[0].at)}  {stamps}  {label(review.found.files[row[0].file])}"
+  file = review.found.files[row[0].file]
+  mark = if file.disturbance is none { "" } else { "  [changed during the scan]" }
+  "    {times.show(row[0].at)}  {stamps}  {label(file)}{mark}"
 }
 
 fn describe_clock(clock: DiskClock) -> List<Text> {
@@ -85,6 +96,20 @@ fn print_section<E>(title: Str, lines: [Text], print: fn(Str) fails E) {
   print("")
   print(title)
   for line in lines { print("  {line}") }
+}
+
+fn disturbance(file: File) -> Text? {
+  what = match try file.disturbance {
+    :differs(later) =>
+      "was seen again with size {later.size}, modified {times.show(later.modified)}"
+        + ", changed {times.show(later.changed)}"
+    :names_differ => "was found under different names by the second look"
+    :appeared => "was found only by the second look"
+    :vanished => "wasn't found by the second look"
+    :changed_after_start => "has a change time that falls within the scan"
+  }
+
+  "{label(file)} {what}"
 }
 
 fn hard_links(file: File) -> Text? {

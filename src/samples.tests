@@ -1,5 +1,5 @@
 // Made-up evidence, for the tests of several modules.
-import ./evidence { Birth, Evidence, File, FileId, Status }
+import ./evidence { Birth, Evidence, File, FileId, Period, Status }
 import ./review { Review }
 import ./times { Instant, second }
 
@@ -17,7 +17,11 @@ pub fn file(
 ) -> File {
   id = FileId { device, inode: name.bytes.sum(byte => Int(byte)) }
   birth: Birth = if born is some(at) { :at(at) } else { :not_recorded }
-  File { name, status: Status { id, kind: :file, links: 1, modified, changed }, birth }
+  File { name, status: Status { id, kind: :file, size: 0, links: 1, modified, changed }, birth }
 }
 
-pub fn review_of(take files: List<File>) -> Review { Review(Evidence { files, unread: [] }) }
+// The scan is six hours after `night`, and takes a second.
+pub fn review_of(take files: List<File>) -> Review {
+  period = Period { started: at_second(21_600), ended: at_second(21_601) }
+  Review(Evidence { files, unread: [], period })
+}

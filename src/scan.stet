@@ -2,9 +2,10 @@
 import file_details
 import file_trees
 import io
-import system { OpenFile }
+import system { FileTime, OpenFile }
 import unix { FileInfo, Metadata }
-import ./evidence { Birth, Evidence, FileId, Sighting, Status, Unread }
+import ./evidence { Birth, Evidence, FileId, Period, Sighting, Status, Unread }
+import ./looks
 import ./names { Name }
 import ./stat_tool
 import ./times { Instant }
@@ -12,23 +13,34 @@ import ./times { Instant }
 // What one walk through the folder came across.
 data Look { sightings: List<Sighting>, unread: List<Unread> = [] }
 
-// Fails if the folder itself can't be read. Trouble further down is recorded in the evidence.
+// Walks the folder twice, to notice what changes meanwhile. Fails if the folder itself can't be
+// read. Trouble further down is recorded in the evidence.
 pub fn scan(folder: Path) -> Evidence {
-  var seen = look(io.Folder.open_to_read(folder))
-  stat_tool.fill_in_births(folder, edit seen.sightings)
-  Evidence { files: evidence.files_from(seen.sightings), unread: seen.unread }
+  started = now()
+  top = io.Folder.open_to_read(folder)
+  var first = look(top, wants_births: true)
+  stat_tool.fill_in_births(folder, edit first.sightings)
+  var second = look(top, wants_births: false)
+
+  period = Period { started, ended: now() }
+  Evidence {
+    files: looks.combine(take first.sightings, take second.sightings, period),
+    unread: Set.of(first.unread + second.unread).keys(),
+    period,
+  }
 }
 
-fn look(top: io.Folder) -> Look {
-  top_status = status_of(file_details.metadata_of(top))
-  var seen = Look {
-    sightings: [Sighting { name: names.top, status: top_status, birth: birth_of(top.handle) }],
-  }
+fn now() -> Instant { times.of_file_time(FileTime.of(Clock.now())) }
+
+fn look(top: io.Folder, wants_births: Bool) -> Look {
+  status = status_of(file_details.metadata_of(top))
+  birth: Birth = if wants_births { birth_of(top.handle) } else { :unavailable }
+  var seen = Look { sightings: [Sighting { name: names.top, status, birth }] }
 
   file_trees.walk_in(top, entry => {
     name = names.of_path(entry.relative_path)
     match entry.event {
-      :found(_) => _ = seen.sightings.push(examine(entry, name)) catch e {
+      :found(_) => _ = seen.sightings.push(examine(entry, name, wants_births)) catch e {
         seen.unread.push(Unread { name, reason: e.reason })
       }
       :failed(reason) => seen.unread.push(Unread { name, reason })
@@ -41,9 +53,10 @@ fn look(top: io.Folder) -> Look {
   seen
 }
 
-fn examine(entry: file_trees.WalkEntry, name: Name) -> Sighting {
+fn examine(entry: file_trees.WalkEntry, name: Name, wants_birth: Bool) -> Sighting {
   metadata = file_trees.metadata_of(entry) else fail file_trees.error_at(entry, :missing)
-  Sighting { name, status: status_of(metadata), birth: birth_by_opening(entry, metadata) }
+  birth: Birth = if wants_birth { birth_by_opening(entry, metadata) } else { :unavailable }
+  Sighting { name, status: status_of(metadata), birth }
 }
 
 // The system gives a birth time only for an open file. Opening a regular file or a folder changes
@@ -69,6 +82,7 @@ fn status_of(metadata: Metadata) -> Status {
   Status {
     id: FileId { device: metadata.device, inode: metadata.inode },
     kind: metadata.kind,
+    size: metadata.size,
     links: metadata.links,
     modified: times.of_file_time(metadata.modified),
     changed: times.of_file_time(metadata.changed),

@@ -1,6 +1,7 @@
 import exec { Exec, FakeExec, FakeStreams, Script, Scripts }
 import net { Net }
-import system { Disk, FakeDisk, FileTime, Fs }
+import system { Disk, FakeDisk, Fs }
+import tasks
 import unix { FakeProcess, Process, FileControl, FileIdentity, FileInfo }
 
 fn job_disk() -> FakeDisk {
@@ -72,4 +73,23 @@ test "a pipe is never opened" {
   opens_before = Disk.open.calls.size
   expect names_in(scan("job")).has("pipe")
   expect Disk.open.calls.size - opens_before == opens_without_pipe
+}
+
+test "files that another program changes during the scan are marked, and no others" {
+  Exec.register_once("stat", Script { steps: [:sleep(2s)] })
+  Fs.files["job/logs/scratch"] = []
+  var found: Evidence? = none
+  _ = tasks.all(
+    () => found = scan("job"),
+    () => {
+      _ = tasks.sleep(1s)
+      io.append_lines("job/logs/run.log", "more\n")
+      io.save("job/logs/new", "")
+      io.remove("job/logs/scratch")
+    },
+  )
+
+  files = found?.files else panic("the scan has ended")
+  expect files.filter(file => file.disturbance is none).map(file => file.name) == [".", "in.csv"]
+  expect files.size == 6
 }

@@ -9,7 +9,7 @@ fn link(inode: Int) -> Sighting {
   id = FileId { device: 7, inode }
   Sighting {
     name: "link{inode}",
-    status: Status { id, kind: :link, links: 1, modified: 9, changed: 9 },
+    status: Status { id, kind: :link, size: 0, links: 1, modified: 9, changed: 9 },
   }
 }
 

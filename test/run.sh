@@ -50,5 +50,18 @@ if [ "$(birth_of job)" != - ]; then
   [ "$(grep -c 'born.*xff. (symbolic link)' out)" = 1 ]
 fi
 
+# A stand-in for `stat`, which is run between the two looks, plays a job that's still writing.
+mkdir busy bin
+touch busy/log busy/quiet busy/scratch
+ln -s log busy/link
+printf '#!/bin/sh\necho more >> busy/log; : > busy/new; rm busy/scratch\n' > bin/stat
+chmod +x bin/stat
+expect_exit 0 env PATH="$PWD/bin:$PATH" "$PROGRAM" show busy
+expect_text out 'log  [changed during the scan]'
+expect_text out 'log was seen again with size 5'
+expect_text out 'new was found only by the second look'
+expect_text out "scratch wasn't found by the second look"
+expect_no_text out 'quiet  ['
+
 expect_exit 2 "$PROGRAM" show missing
 expect_text err 'no such file or folder'

@@ -1,0 +1,61 @@
+import ./evidence { Status }
+
+type Two = Int where 0 <= it <= 1
+type Three = Int where 0 <= it <= 2
+
+// What's found under one name. With so few values, names often share a file.
+data Entry { device: Two, inode: Two, changed: Three }
+
+// Only a change time of 2 is within it.
+const period = Period { started: 1, ended: 2 }
+
+fn walk(entries: [Entry?; 3]) -> List<Sighting> {
+  var sightings = List<Sighting>()
+  for index, slot in entries {
+    entry = slot else continue
+    id = FileId { device: entry.device, inode: entry.inode }
+    status = Status { id, kind: :file, size: 0, links: 1, modified: 0, changed: entry.changed }
+    sightings.push(Sighting { name: "name{index}", status })
+  }
+
+  sightings
+}
+
+test "each file appears once with all of its names, and is marked just if it changed" (
+  entries: [Entry?; 3],
+  changes: List<(Three, Entry?)>,
+) {
+  var later_entries = entries
+  for (index, entry) in changes { later_entries[index] = entry }
+  (first, second) = (walk(entries), walk(later_entries))
+
+  files = combine(first, second, period)
+  ids = files.map(file => file.status.id)
+  expect ids == Set.of((first + second).map(sighting => sighting.status.id)).keys()
+
+  for file in files {
+    before = first.filter(sighting => sighting.status.id == file.status.id)
+    after = second.filter(sighting => sighting.status.id == file.status.id)
+    both = before + after
+    expect file.status == both[0].status
+    expect Set.of(both.map(sighting => sighting.name)).keys() == [file.name] + file.other_names
+
+    is_quiet = before == after and both.all(sighting => sighting.status == file.status)
+    expect (file.disturbance is none) == (is_quiet and file.status.changed != 2)
+  }
+}
+
+test "the mark says what happened" {
+  quiet = Entry { device: 0, inode: 0, changed: 0 }
+  recent = Entry { ..quiet, changed: 2 }
+  expect marks([quiet, none, none], [none, none, none]) == [some(:vanished)]
+  expect marks([none, none, none], [quiet, none, none]) == [some(:appeared)]
+  expect marks([quiet, none, none], [none, quiet, none]) == [some(:names_differ)]
+  expect marks([recent, none, none], [recent, none, none]) == [some(:changed_after_start)]
+  expect marks([quiet, none, none], [recent, none, none])
+    is [some(:differs(Status { changed: 2, .. }))]
+}
+
+fn marks(first: [Entry?; 3], second: [Entry?; 3]) -> List<Disturbance?> {
+  combine(walk(first), walk(second), period).map(file => file.disturbance)
+}
