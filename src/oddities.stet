@@ -1,0 +1,144 @@
+// Finds the times of a file that can't be taken at face value.
+//
+// With a steady clock, ordinary writing leaves born <= modified <= changed. A write sets the last
+// two together, and a rename, a link or a change of mode sets only the last.
+import ./clocks { DiskClock }
+import ./evidence { File }
+import ./times { Instant, Stamp, millisecond, second }
+import ./windows { Window }
+
+// Only what ordinary writing with a steady clock can't produce counts as altered. A steady clock
+// can be ahead of this machine's, and can land on a whole second.
+pub table Oddity         | is_altered: Bool | title: Str {
+  modified_before_born   | true             | "modified before it was born"
+  modified_after_changed | true             | "modified after its last recorded change"
+  changed_before_born    | true             | "changed before it was born"
+  in_future              | false            | "later than the scan"
+  whole_second           | false            | "modified on an exact second"
+}
+
+// An oddity, and one of the times that it casts doubt on.
+pub data Finding { oddity: Oddity, stamp: Stamp }
+
+// Whether this clock could have left the timestamp `at` for something that happened at `moment`.
+spec fn could_record(clock: DiskClock, stamp: Stamp, moment: i128, at: Instant) -> Bool {
+  clock.grids.get(stamp) is some(grid) and at <= moment <= at + grid.nanos + clock.tick.nanos
+}
+
+pub fn find(file: File, clock: DiskClock, scan_ended: Instant) -> List<Finding> {
+  // Nothing that ordinary writing leaves behind is called altered.
+  claim every birth: i128, write: i128, change: i128 {
+    if birth <= write <= change
+        and (if file.birth is :at(at) { could_record(clock, :born, birth, at) })
+        and could_record(clock, :modified, write, file.status.modified)
+        and could_record(clock, :changed, change, file.status.changed) {
+      every finding in result { not finding.oddity.is_altered }
+    }
+  }
+
+  // The system reads a file's times one by one, so during a write they needn't belong together.
+  if file.disturbance is not none { return [] }
+
+  born = file.time(:born).map(at => windows.on_disk(at, :born, clock))
+  modified = windows.on_disk(file.status.modified, :modified, clock)
+  changed = windows.on_disk(file.status.changed, :changed, clock)
+  var findings = contradictions(born, modified, changed)
+
+  // The lesser oddities add nothing to a time that's already in doubt.
+  for stamp in Stamp.all {
+    if not findings.any(finding => finding.stamp == stamp)
+        and lesser_oddity(file, stamp, clock, scan_ended) is some(oddity) {
+      findings.push(Finding { oddity, stamp })
+    }
+  }
+
+  findings
+}
+
+spec fn is_within(moment: i128, window: Window) -> Bool {
+  window.earliest <= moment <= window.latest
+}
+
+// Whether a birth, a last write and a last change at these moments are ordinary, and fit the times.
+spec fn explains(
+  birth: i128,
+  write: i128,
+  change: i128,
+  born: Window?,
+  modified: Window,
+  changed: Window,
+) -> Bool {
+  birth <= write <= change
+    and (if born is some(window) { is_within(birth, window) })
+    and is_within(write, modified)
+    and is_within(change, changed)
+}
+
+// A program can set a modification time and neither of the others, so that one takes the blame.
+fn contradictions(born: Window?, modified: Window, changed: Window) -> List<Finding> {
+  claim result.is_empty() == any birth: i128, write: i128, change: i128 {
+    explains(birth, write, change, born, modified, changed)
+  }
+
+  var findings = List<Finding>()
+  if born is some(birth) and modified.precedes(birth) {
+    findings.push(Finding { oddity: :modified_before_born, stamp: :modified })
+  }
+
+  if changed.precedes(modified) {
+    findings.push(Finding { oddity: :modified_after_changed, stamp: :modified })
+  }
+
+  if born is some(birth) and changed.precedes(birth) {
+    findings.push(Finding { oddity: :changed_before_born, stamp: :born })
+    findings.push(Finding { oddity: :changed_before_born, stamp: :changed })
+  }
+
+  // Without a contradiction, the earliest moments that are in order explain the times.
+  spec first = born?.earliest else modified.earliest
+  prove if findings.is_empty() {
+    explains(first, max(first, modified.earliest), changed.latest, born, modified, changed)
+  }
+
+  findings
+}
+
+fn lesser_oddity(file: File, stamp: Stamp, clock: DiskClock, scan_ended: Instant) -> Oddity? {
+  at = try file.time(stamp)
+  if windows.on_disk(at, stamp, clock).earliest > scan_ended { return :in_future }
+
+  has_fine_clock = file.status.changed % millisecond != 0
+  if stamp == :modified and at % second == 0 and has_fine_clock { return :whole_second }
+  none
+}
+
+pub fn Oddity.explanations(self) -> List<Text> {
+  match self {
+    :modified_before_born => [
+      "a copy that preserved times (cp -p, rsync -t, or mv from another disk), so that the"
+        + " modification time is the original's and the birth time is the copy's",
+      "an unpacked archive, or a download that kept the server's time",
+      "a program that set the time, such as touch -d",
+      "a clock that was set back after the file was made",
+    ]
+    :modified_after_changed => [
+      "a program that set the time ahead, such as touch -d",
+      "a copy that preserved times from a machine whose clock was ahead",
+      "a clock that was set back before a later rename or change of mode",
+      "a file system that has no real change time, as FAT doesn't",
+    ]
+    :changed_before_born => [
+      "a clock that was set back after the file was made",
+      "a birth time that was set through a file server, or by editing a disk image",
+    ]
+    :in_future => [
+      "a file server whose clock is ahead of this machine's",
+      "a clock that has been set back since",
+    ]
+    :whole_second => [
+      "a copy or an archive that preserved the time without its fraction (scp -p, tar, zip)",
+      "a program that set the time, such as touch -d",
+      "chance",
+    ]
+  }
+}
