@@ -3,13 +3,15 @@ import system
 import ./clocks { DiskClock }
 import ./evidence { File }
 import ./names
-import ./review { Event, Review }
+import ./oddities { Oddity }
+import ./review { Doubt, Event, Review }
 import ./timeline
-import ./times
+import ./times { Stamp }
 
 pub fn write<E>(review: Review, print: fn(Str) fails E) {
   print_clocks(review, print)
   print_timeline(review, print)
+  print_oddities(review, print)
   print_section(
     "CHANGED DURING THE SCAN",
     review.found.files.filter_map(file => disturbance(file)),
@@ -47,8 +49,10 @@ fn print_timeline<E>(review: Review, print: fn(Str) fails E) {
   timeline.arrange(review.events()).each_step((number, step) => {
     events = step.sorted_by(event => (event.at, event.file, Int(event.stamp)))
 
-    // A file's events that have the very same time share a row.
-    rows = events.chunks_by(event => (event.at, event.file)).map(row => describe_row(review, row))
+    // A file's events that have the very same time and doubt share a row.
+    rows = events
+      .chunks_by(event => (event.at, event.file, event.doubt))
+      .map(row => describe_row(review, row))
 
     var heading = "  Step {number}"
     if previous is some(at) { heading += ", {times.show_span(events[0].at - at)} later" }
@@ -72,8 +76,62 @@ const all_stamps = "born, modified, changed"
 fn describe_row(review: Review, row: [Event]) -> Text {
   stamps = row.map(event => event.stamp.name).join(", ").pad_end(all_stamps.size)
   file = review.found.files[row[0].file]
-  mark = if file.disturbance is none { "" } else { "  [changed during the scan]" }
+  mark = if row[0].doubt is some(doubt) { "  [{describe_doubt(doubt)}]" } else { "" }
   "    {times.show(row[0].at)}  {stamps}  {label(file)}{mark}"
+}
+
+fn describe_doubt(doubt: Doubt) -> Text {
+  match doubt {
+    :disturbed => "changed during the scan"
+    :odd(oddity) => "{if oddity.is_altered { "altered" } else { "doubtful" }}: {oddity.title}"
+  }
+}
+
+fn print_oddities<E>(review: Review, print: fn(Str) fails E) {
+  for oddity in Oddity.all {
+    var lines = List<Text>()
+    for file in review.found.files {
+      if review.findings(file).any(finding => finding.oddity == oddity) {
+        lines.push(label(file))
+        for line in evidence_for(oddity, file, review) { lines.push("  {line}") }
+      }
+    }
+
+    if lines.is_empty() { continue }
+
+    if oddity.is_altered {
+      lines.push("Ordinary writing with a steady clock can't do this.")
+    }
+
+    lines.push("Possible explanations:")
+    for explanation in oddity.explanations() { lines.push("  - {explanation}") }
+    print_section(describe_doubt(:odd(oddity)).upper_ascii(), lines, print)
+  }
+}
+
+// Returns all of the file's times, and what's wrong with them.
+fn evidence_for(oddity: Oddity, file: File, review: Review) -> List<Text> {
+  var lines = Stamp.all.map(stamp => {
+    "{stamp.name.pad_end(8)}  {file.time(stamp).map(at => times.show(at)) else "unknown"}"
+  })
+
+  lines.push(match oddity {
+    :modified_before_born => describe_reversal(file, :modified, :born)
+    :modified_after_changed => describe_reversal(file, :changed, :modified)
+    :changed_before_born => describe_reversal(file, :changed, :born)
+    :in_future => "The scan ended at {times.show(review.found.period.ended)}."
+    :whole_second =>
+      "The modification time has no fraction of a second, though the change time does."
+  })
+
+  lines
+}
+
+fn describe_reversal(file: File, earlier: Stamp, later: Stamp) -> Text {
+  (some(from), some(to)) =
+    (file.time(earlier), file.time(later)) else panic("only known times contradict each other")
+  "It was {earlier.name} {times.show_span(to - from)} before it was {later.name}, which is more"
+    + " than the clock's coarseness explains."
 }
 
 fn describe_clock(clock: DiskClock) -> List<Text> {

@@ -42,3 +42,40 @@ test "two disks come with a warning" {
   expect report_on(review).contains("  On the disk of b\n")
   expect report_on(review).contains("only if their clocks agreed")
 }
+
+test "an altered time is marked, with its evidence and explanations" {
+  shown = report_on(review_of([file("copy.csv", night, at_second(-7_380), night)]))
+  expect shown.contains(
+    "modified                 copy.csv  [altered: modified before it was born]\n"
+  )
+  expect shown.contains("born, changed            copy.csv\n")
+  expect shown.contains("""
+    ALTERED: MODIFIED BEFORE IT WAS BORN
+      copy.csv
+        born      2027-01-05 02:00:00.123456789
+        modified  2027-01-04 23:57:00.123456789
+        changed   2027-01-05 02:00:00.123456789
+        It was modified 2 h 3 min before it was born, which is more than the clock's coarseness explains.
+      Ordinary writing with a steady clock can't do this.
+      Possible explanations:
+        - a copy that preserved times
+    """)
+}
+
+test "a doubtful time isn't called altered" {
+  ahead = at_second(90_000)
+  shown = report_on(review_of([file("remote.log", none, ahead, ahead)]))
+  expect shown.contains("remote.log  [doubtful: later than the scan]\n")
+  expect shown.contains("    born      unknown\n")
+  expect shown.contains("The scan ended at 2027-01-05 08:00:01.123456789.")
+  expect not shown.lower_ascii().contains("altered")
+}
+
+test "any times at all can be reported" (stamps: List<(Int?, Int, Int, u16)>) {
+  files = stamps.map(((born, modified, changed, nanos)) => {
+    of_seconds = [born else 0, modified, changed].map(count => i128(count) * times.second + nanos)
+    file("a", born.map(_ => times.Instant(of_seconds[0])), of_seconds[1], of_seconds[2])
+  })
+
+  expect report_on(review_of(files)).contains("TIMELINE")
+}

@@ -1,11 +1,15 @@
 // Turns the files' timestamps into events.
 import ./clocks { DiskClock }
-import ./evidence { Evidence }
+import ./evidence { Evidence, File }
+import ./oddities { Finding, Oddity }
 import ./times { Instant, Stamp }
 import ./windows { Window }
 
+// Why a time can't be taken at face value.
+pub type Doubt = disturbed | odd(Oddity)
+
 // `file` is a position in the evidence's list of files.
-pub data Event { file: Size, stamp: Stamp, at: Instant, window: Window }
+pub data Event { file: Size, stamp: Stamp, at: Instant, window: Window, doubt: Doubt? = none }
 
 // The evidence, and the clock of each device in it.
 pub type Review { pub readonly found: Evidence, pub readonly clocks: Map<Int, DiskClock> }
@@ -22,10 +26,30 @@ pub fn Review.event(self, index: Size, stamp: Stamp) -> Event? {
   claim (result is none) == (stamp == :born and @found.files[index].birth is not :at(_))
   claim if result is some(event) and stamp == :born { @found.files[index].birth == :at(event.at) }
 
+  // Every time of a file that changed during the scan is in doubt.
+  claim if result is some(event) and @found.files[index].disturbance is not none {
+    event.doubt == :disturbed
+  }
+
   file = @found.files[index]
   at = try file.time(stamp)
-  clock = @clocks.get(file.status.id.device) else panic("every file's disk has a clock")
-  Event { file: index, stamp, at, window: windows.on_disk(at, stamp, clock) }
+  window = windows.on_disk(at, stamp, @clock_of(file))
+  Event { file: index, stamp, at, window, doubt: @doubt(file, stamp) }
+}
+
+fn Review.clock_of(self, file: File) -> read DiskClock {
+  @clocks.get(file.status.id.device) else panic("every file's disk has a clock")
+}
+
+pub fn Review.findings(self, file: File) -> List<Finding> {
+  oddities.find(file, @clock_of(file), @found.period.ended)
+}
+
+fn Review.doubt(self, file: File, stamp: Stamp) -> Doubt? {
+  if file.disturbance is not none { return :disturbed }
+
+  findings = @findings(file)
+  :odd((try findings.first_where(finding => finding.stamp == stamp)).oddity)
 }
 
 pub fn Review.events(self) -> List<Event> {

@@ -50,6 +50,27 @@ if [ "$(birth_of job)" != - ]; then
   [ "$(grep -c 'born.*xff. (symbolic link)' out)" = 1 ]
 fi
 
+# Ordinary work is never called altered, and setting a time is.
+mkdir plain
+echo a > plain/written
+sleep 0.05
+echo b >> plain/written
+cp plain/written plain/copied
+chmod 600 plain/written
+mv plain/copied plain/renamed
+ln plain/renamed plain/linked
+expect_exit 0 "$PROGRAM" show plain
+expect_no_text out altered
+
+touch -d '+1 day' plain/ahead
+cp -p job/logs/run.log plain/preserved
+expect_exit 0 "$PROGRAM" show plain
+expect_text out 'ahead  [altered: modified after its last recorded change]'
+if [ "$(birth_of job)" != - ]; then
+  expect_text out 'preserved  [altered: modified before it was born]'
+  expect_text out 'a copy that preserved times'
+fi
+
 # A stand-in for `stat`, which is run between the two looks, plays a job that's still writing.
 mkdir busy bin
 touch busy/log busy/quiet busy/scratch
