@@ -56,6 +56,8 @@ pub fn birth_from(reported: Instant?) -> Birth {
   if reported is some(at) and at != 0 { :at(at) } else { :not_recorded }
 }
 
+pub fn File.names(self) -> List<Name> { [@name] + @other_names }
+
 pub fn File.time(self, stamp: Stamp) -> Instant? {
   match stamp {
     :born => if @birth is :at(at) { at } else { none }

@@ -26,6 +26,17 @@ test "every file and folder is on the timeline" {
   })
 }
 
+test "a folder that's only partly read gives a timeline, its gaps and exit code 1" {
+  with_job(() => {
+    scenarios.main_host().edit_disk(disk => disk.denied = ["job/logs"])
+    shown = run_command("show job")
+    expect shown.exit_code == 1
+    expect shown.stdout.contains("  in.csv\n")
+    expect shown.stdout.contains("logs couldn't be read")
+    expect shown.stdout.contains("Every birth time is unknown")
+  })
+}
+
 test "a folder that can't be opened is an error" {
   with_job(() => {
     expect run_command("show gone")

@@ -10,6 +10,13 @@ pub fn of_path(relative_path: [u8]) -> Name {
   if relative_path.is_empty() { top } else { system.decode_file_name(relative_path) }
 }
 
+pub fn parent(name: Str) -> Str? {
+  if name == top { return none }
+
+  (folder, last) = name.cut_last('/')
+  if last is none { top } else { folder }
+}
+
 // Quotes a name as bash would read it, so that it can't pass for a line of the report or control
 // the terminal, and so that the reviewer can paste it into a command.
 pub fn show(name: Str) -> Text {

@@ -9,3 +9,9 @@ test "a name is quoted only as far as it needs" {
 test "no name can control the terminal" (path: List<u8>) {
   expect not show(of_path(path)).chars.any(char => char.is_unsafe_to_print())
 }
+
+test "every name but the top has a parent" {
+  expect parent("a/b/c") == "a/b"
+  expect parent("a") == top
+  expect parent(top) is none
+}

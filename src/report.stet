@@ -2,6 +2,7 @@
 import system
 import ./clocks { DiskClock }
 import ./evidence { File }
+import ./gaps
 import ./names
 import ./oddities { Oddity }
 import ./review { Doubt, Event, Review }
@@ -22,10 +23,7 @@ pub fn write<E>(review: Review, print: fn(Str) fails E) {
     review.found.files.filter_map(file => hard_links(file)),
     print,
   )
-
-  for unread in review.found.unread {
-    print("Couldn't read {names.show(unread.name)}: {unread.reason}")
-  }
+  print_section("GAPS IN THE EVIDENCE", describe_gaps(review), print)
 }
 
 fn print_clocks<E>(review: Review, print: fn(Str) fails E) {
@@ -42,6 +40,8 @@ fn print_clocks<E>(review: Review, print: fn(Str) fails E) {
   }
 }
 
+const long_silence = 60 * times.second
+
 fn print_timeline<E>(review: Review, print: fn(Str) fails E) {
   print("")
   print("TIMELINE (UTC)")
@@ -54,8 +54,13 @@ fn print_timeline<E>(review: Review, print: fn(Str) fails E) {
       .chunks_by(event => (event.at, event.file, event.doubt))
       .map(row => describe_row(review, row))
 
+    since = previous.map(at => events[0].at - at)
+    if since is some(span) and span >= long_silence {
+      print("  ... no event survives from the next {times.show_span(span)} ...")
+    }
+
     var heading = "  Step {number}"
-    if previous is some(at) { heading += ", {times.show_span(events[0].at - at)} later" }
+    if since is some(span) { heading += ", {times.show_span(span)} later" }
     if rows.size > 1 { heading += ": {describe_ties(events)}" }
     print(heading)
     for row in rows { print(row) }
@@ -168,6 +173,46 @@ fn disturbance(file: File) -> Text? {
   }
 
   "{label(file)} {what}"
+}
+
+fn describe_gaps(review: Review) -> List<Text> {
+  files = review.found.files
+  var lines = review.found.unread.map(unread => {
+    "{names.show(unread.name)} couldn't be read: {unread.reason}."
+  })
+
+  if files.all(file => file.birth is not :at(_)) {
+    lines.push("Every birth time is unknown, so a copy that preserved times may go unnoticed.")
+  } else {
+    lines.append(files.filter_map(file => unknown_birth(file)))
+  }
+
+  for file in files {
+    missing = gaps.links_elsewhere(file)
+    if missing > 0 {
+      lines.push(
+        "{label(file)} has {missing.with_noun("hard link", "hard links")} elsewhere, through which it may have been changed."
+      )
+    }
+  }
+
+  for event in gaps.unexplained_modifications(review) {
+    lines.push(
+      "{label(files[event.file])} was modified at {times.show(event.at)}, but nothing in it was born or changed then."
+    )
+    lines.push("  An entry may have been removed, or renamed and then changed again.")
+  }
+
+  lines
+}
+
+fn unknown_birth(file: File) -> Text? {
+  match file.birth {
+    :at(_) => none
+    :not_recorded => "{label(file)} has an unknown birth time: the system has none for it."
+    :unavailable =>
+      "{label(file)} has an unknown birth time: neither the system nor stat could be asked."
+  }
 }
 
 fn hard_links(file: File) -> Text? {

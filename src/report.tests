@@ -1,4 +1,5 @@
-import ./samples { at_second, file, night, review_of }
+import ./evidence { Unread }
+import ./samples { at_second, file, folder, night, review_of }
 import ./times { millisecond }
 
 fn report_on(review: Review) -> Text {
@@ -78,4 +79,32 @@ test "any times at all can be reported" (stamps: List<(Int?, Int, Int, u16)>) {
   })
 
   expect report_on(review_of(files)).contains("TIMELINE")
+}
+
+test "each kind of gap is listed" {
+  var linked = file("in.csv", night, night, night)
+  linked.status.links = 2
+  shown = report_on(
+    review_of(
+      [
+        folder(".", night, night),
+        linked,
+        folder("out", night, at_second(192)),
+        file("old", none, night, night),
+      ],
+      [Unread { name: "private", reason: :denied }],
+    )
+  )
+  expect shown.contains("  ... no event survives from the next 3 min 12 s ...\n  Step 2")
+  expect shown.contains("modified, changed        old\n")
+    and not shown.contains("born, modified, changed  old")
+  expect shown.ends_with("""
+    GAPS IN THE EVIDENCE
+      private couldn't be read: access is denied.
+      old has an unknown birth time: the system has none for it.
+      in.csv has 1 hard link elsewhere, through which it may have been changed.
+      out/ was modified at 2027-01-05 02:03:12.123456789, but nothing in it was born or changed then.
+        An entry may have been removed, or renamed and then changed again.
+
+    """)
 }

@@ -1,5 +1,5 @@
 // Made-up evidence, for the tests of several modules.
-import ./evidence { Birth, Evidence, File, FileId, Period, Status }
+import ./evidence { Birth, Evidence, File, FileId, Period, Status, Unread }
 import ./review { Review }
 import ./times { Instant, second }
 
@@ -20,8 +20,14 @@ pub fn file(
   File { name, status: Status { id, kind: :file, size: 0, links: 1, modified, changed }, birth }
 }
 
+pub fn folder(name: Str, born: Instant?, modified: Instant) -> File {
+  var made = file(name, born, modified, modified)
+  made.status.kind = :folder
+  made
+}
+
 // The scan is six hours after `night`, and takes a second.
-pub fn review_of(take files: List<File>) -> Review {
+pub fn review_of(take files: List<File>, take unread: List<Unread> = []) -> Review {
   period = Period { started: at_second(21_600), ended: at_second(21_601) }
-  Review(Evidence { files, unread: [], period })
+  Review(Evidence { files, unread, period })
 }
