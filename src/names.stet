@@ -10,6 +10,12 @@ pub fn of_path(relative_path: [u8]) -> Name {
   if relative_path.is_empty() { top } else { system.decode_file_name(relative_path) }
 }
 
+// Accepts the other ways to spell a name, such as ./logs/ for logs.
+pub fn tidy(typed: Str) -> Name {
+  parts = typed.split('/').filter(part => part != "" and part != ".")
+  if parts.is_empty() { top } else { parts.join("/") }
+}
+
 pub fn parent(name: Str) -> Str? {
   if name == top { return none }
 

@@ -15,3 +15,8 @@ test "every name but the top has a parent" {
   expect parent("a") == top
   expect parent(top) is none
 }
+
+test "a typed name is tidied" {
+  expect tidy("./logs//run.log") == "logs/run.log"
+  expect tidy("./") == top
+}

@@ -96,7 +96,7 @@ fn print_oddities<E>(review: Review, print: fn(Str) fails E) {
   for oddity in Oddity.all {
     var lines = List<Text>()
     for file in review.found.files {
-      if review.findings(file).any(finding => finding.oddity == oddity) {
+      if review.has_oddity(file, oddity) {
         lines.push(label(file))
         for line in evidence_for(oddity, file, review) { lines.push("  {line}") }
       }

@@ -41,8 +41,12 @@ fn Review.clock_of(self, file: File) -> read DiskClock {
   @clocks.get(file.status.id.device) else panic("every file's disk has a clock")
 }
 
-pub fn Review.findings(self, file: File) -> List<Finding> {
+fn Review.findings(self, file: File) -> List<Finding> {
   oddities.find(file, @clock_of(file), @found.period.ended)
+}
+
+pub fn Review.has_oddity(self, file: File, oddity: Oddity) -> Bool {
+  @findings(file).any(finding => finding.oddity == oddity)
 }
 
 fn Review.doubt(self, file: File, stamp: Stamp) -> Doubt? {

@@ -1,0 +1,68 @@
+import ./clocks
+import ./evidence { File }
+import ./samples { at_second, file, night, review_of }
+
+fn job() -> List<File> {
+  [
+    File { ..file("in", night, at_second(1), at_second(1)), other_names: ["link"] },
+    file("out", at_second(1) + 1_000, at_second(5), at_second(9)),
+    file("copy", at_second(3), at_second(-60), at_second(3)),
+    file("unborn", none, at_second(7), at_second(7)),
+    File { ..file("busy", night, at_second(8), at_second(8)), disturbance: :vanished },
+  ]
+}
+
+fn answer(first: Str, second: Str, files: [File] = job()) -> Answer {
+  (some(one), some(other)) = (Subject.parse(first), Subject.parse(second)) else panic("a typo")
+  ask(review_of(files), one, other)
+}
+
+test "an event is a kind of time and a name" {
+  expect Subject.parse("born:./a:b") == Subject { stamp: :born, name: "a:b" }
+  expect Subject.parse(each("a", "born:", "read:a", "born:/a")) is none
+}
+
+test "each verdict" {
+  expect answer("born:in", "born:out").verdict == :ordered(:earlier)
+  expect answer("modified:unborn", "modified:link").verdict == :ordered(:later)
+  expect answer("modified:in", "born:out").verdict == :ordered(:tied)
+  expect answer("born:in", "born:link").verdict == :same_event
+  expect answer("born:unborn", "born:in").verdict == :birth_unknown
+  expect answer("modified:copy", "born:in").verdict == :in_doubt(:earlier)
+  expect answer("modified:busy", "born:in").verdict == :in_doubt(:later)
+  expect answer("born:in", "born:typo") fails NotFound { name: "typo" }
+}
+
+test "each caution" {
+  expect answer("born:in", "modified:in").cautions.is_empty()
+  expect answer("modified:out", "born:copy").cautions
+    == [:may_have_been_set(1), :may_date_a_copy(2)]
+
+  remote = file("remote", night, night, night, device: 2)
+  expect answer("born:in", "born:remote", job() + [remote]).cautions == [:different_disks]
+
+  reversed = file("reversed", at_second(5), night, night)
+  expect answer("born:in", "born:out", job() + [reversed]).cautions == [:clock_went_back(5)]
+}
+
+// A write that happened at `moment`, on a disk of its own with this tick and grid.
+fn written(name: Str, device: Int, moment: i128, tick: clocks.Tick, grid: clocks.Grid) -> File {
+  reading = moment - moment % tick.nanos
+  stored = reading - reading % grid.nanos
+  file(name, stored, stored, stored, device)
+}
+
+// Linux's own ticks are those that `assumed` covers.
+test "a yes or a no is right about what really happened, on any two of Linux's disks" (
+  offsets: [u32; 2],
+  scale: u8,
+  grids: [clocks.Grid; 2],
+) {
+  tick = each(clocks.Tick.hz_100, clocks.Tick.hz_250, clocks.Tick.hz_1000)
+  moments = offsets.map(offset => i128(night) + (offset >> (scale % 16)))
+  files = [written("a", 1, moments[0], tick, grids[0]), written("b", 2, moments[1], tick, grids[1])]
+  verdict = answer("born:a", "modified:b", files).verdict
+  if verdict == :ordered(:earlier) { expect moments[0] < moments[1] }
+  if verdict == :ordered(:later) { expect moments[0] > moments[1] }
+  if moments[1] - moments[0] > 4_100_000_000 { expect verdict == :ordered(:earlier) }
+}
