@@ -1,29 +1,73 @@
 // timeline show FOLDER
+// timeline before FOLDER FIRST SECOND
 import cli
 import io
+import system
+import ./answers
+import ./names
+import ./questions { Subject, Verdict }
 import ./report
 import ./review { Review }
 import ./scan
 
 // Reconstructs the order of events in a failed job's folder from its files' timestamps.
+//
+// An event is born:NAME, modified:NAME or changed:NAME, where NAME is a path inside FOLDER.
+// `before` exits with 0 for yes, 1 for no, and 3 for a tie or if the evidence can't tell.
 type Command =
-  | show(folder: cli.File)  // lay out the timeline
+  | show(folder: cli.File)  // lay out the timeline, with its oddities and gaps
+  | before(folder: cli.File, first: Text, second: Text)  // ask whether one event preceded another
 
 Command is cli.Cli
 
-const incomplete: u8 = 1
+const partly_read: u8 = 1
 const trouble: u8 = 2
+
+table exit_code(verdict: Verdict) -> u8 {
+  :ordered(:earlier)                                => 0
+  :ordered(:later) or :same_event                   => 1
+  :ordered(:tied) or :in_doubt(_) or :birth_unknown => 3
+}
 
 fn show(folder: Path) -> u8 {
   review = Review(scan.scan(folder))
   io.with_stdout(add => report.write(review, line => add("{line}\n")))
-  if review.found.unread.is_empty() { 0 } else { incomplete }
+  if review.found.unread.is_empty() { 0 } else { partly_read }
+}
+
+// The whole folder is scanned, since the clock is estimated from all of its times.
+fn before(folder: Path, first_typed: Str, second_typed: Str) -> u8 {
+  (some(first), some(second)) = (Subject.parse(first_typed), Subject.parse(second_typed))
+    else return complain(
+      "an event is born:NAME, modified:NAME or changed:NAME, with a NAME inside the folder"
+    )
+
+  review = Review(scan.scan(folder))
+  answer = questions.ask(review, first, second) catch missing {
+    place = if review.found.unread.is_empty() {
+      "the folder"
+    } else {
+      "what could be read of the folder"
+    }
+
+    return complain("{names.show(missing.name)} isn't in {place}")
+  }
+
+  io.with_stdout(
+    add => for line in answers.describe(review, first, second, answer) { add("{line}\n") }
+  )
+  exit_code(answer.verdict)
+}
+
+fn complain(message: Str) -> u8 {
+  io.report(trouble, "timeline: {system.unquoted_line(message)}")
 }
 
 fn main() -> u8 {
   command = cli.read<Command>("timeline") catch e { return cli.report(e) }
   match command {
     :show(folder) => show(folder.path())
+    :before(folder, first, second) => before(folder.path(), first, second)
   } catch e {
     io.report(trouble, "timeline: {e}")
   }

@@ -1,6 +1,6 @@
 // These tests run the real main on a simulated machine.
 import exec { Exec }
-import server/scenarios { CommandResult, run_command, start_command }
+import server/scenarios { CommandResult, run_command, start_command, wait, write_file }
 
 with scenarios
 
@@ -42,6 +42,27 @@ test "a folder that can't be opened is an error" {
     expect run_command("show gone")
       == CommandResult { exit_code: 2, stderr: "timeline: \"gone\": no such file or folder\n" }
     expect run_command("show job/in.csv").exit_code == 2
+  })
+}
+
+test "a question's answer is in its exit code" {
+  with_job(() => {
+    wait(1m)
+    write_file("job/out.csv", "c")
+    wait(1m)
+    expect run_command("before job modified:in.csv modified:out.csv").exit_code == 0
+    expect run_command("before job modified:out.csv modified:in.csv").exit_code == 1
+    expect run_command("before job modified:in.csv changed:in.csv").exit_code == 3
+    expect run_command("before job born:in.csv modified:out.csv").exit_code == 3
+  })
+}
+
+test "a question that names no event is an error" {
+  with_job(() => {
+    expect run_command("before job born:in.csv born:typo")
+      == CommandResult { exit_code: 2, stderr: "timeline: typo isn't in the folder\n" }
+    unnamed = run_command("before job in.csv born:in.csv")
+    expect unnamed.exit_code == 2 and unnamed.stderr.contains("born:NAME")
   })
 }
 

@@ -85,7 +85,7 @@ fn describe_row(review: Review, row: [Event]) -> Text {
   "    {times.show(row[0].at)}  {stamps}  {label(file)}{mark}"
 }
 
-fn describe_doubt(doubt: Doubt) -> Text {
+pub fn describe_doubt(doubt: Doubt) -> Text {
   match doubt {
     :disturbed => "changed during the scan"
     :odd(oddity) => "{if oddity.is_altered { "altered" } else { "doubtful" }}: {oddity.title}"
@@ -115,7 +115,7 @@ fn print_oddities<E>(review: Review, print: fn(Str) fails E) {
 }
 
 // Returns all of the file's times, and what's wrong with them.
-fn evidence_for(oddity: Oddity, file: File, review: Review) -> List<Text> {
+pub fn evidence_for(oddity: Oddity, file: File, review: Review) -> List<Text> {
   var lines = Stamp.all.map(stamp => {
     "{stamp.name.pad_end(8)}  {file.time(stamp).map(at => times.show(at)) else "unknown"}"
   })
@@ -161,7 +161,7 @@ fn print_section<E>(title: Str, lines: [Text], print: fn(Str) fails E) {
   for line in lines { print("  {line}") }
 }
 
-fn disturbance(file: File) -> Text? {
+pub fn disturbance(file: File) -> Text? {
   what = match try file.disturbance {
     :differs(later) =>
       "was seen again with size {later.size}, modified {times.show(later.modified)}"
@@ -230,4 +230,4 @@ table suffix(kind: system.FileKind) -> Str {
   :unknown                      => " (unknown kind)"
 }
 
-fn label(file: File) -> Text { names.show(file.name) + suffix(file.status.kind) }
+pub fn label(file: File) -> Text { names.show(file.name) + suffix(file.status.kind) }

@@ -71,6 +71,18 @@ if [ "$(birth_of job)" != - ]; then
   expect_text out 'a copy that preserved times'
 fi
 
+# Questions. The pause is long enough for a disk that stores whole seconds.
+mkdir order
+echo a > order/first
+sleep 2.1
+echo b > "order/$(printf 'second \377')"
+second=$(printf 'modified:second \377')
+expect_exit 0 "$PROGRAM" before order modified:first "$second"
+expect_exit 1 "$PROGRAM" before order "$second" modified:./first
+expect_exit 3 "$PROGRAM" before order modified:first changed:first
+expect_exit 3 "$PROGRAM" before plain modified:written modified:ahead
+expect_text out 'At face value, the first event came before'
+
 # A stand-in for `stat`, which is run between the two looks, plays a job that's still writing.
 mkdir busy bin
 touch busy/log busy/quiet busy/scratch

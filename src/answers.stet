@@ -1,0 +1,67 @@
+// Words the answer to a reviewer's question, with the evidence for it.
+import ./names
+import ./questions { Answer, Caution, Order, Subject, Verdict }
+import ./report
+import ./review { Event, Review }
+import ./times
+
+pub fn describe(review: Review, first: Subject, second: Subject, answer: Answer) -> List<Text> {
+  var lines: List<Text> = [headline(answer.verdict)]
+  lines.append(describe_event(review, first, answer.first))
+  lines.append(describe_event(review, second, answer.second))
+  if (answer.first, answer.second) is (some(a), some(b)) and answer.verdict != :same_event {
+    lines.push(describe_distance(a, b))
+  }
+
+  for caution in answer.cautions { lines.push("Note: {describe_caution(review, caution)}") }
+  lines
+}
+
+fn headline(verdict: Verdict) -> Text {
+  match verdict {
+    :ordered(:earlier) => "Yes: {describe_order(:earlier)}."
+    :ordered(:later) => "No: {describe_order(:later)}."
+    :ordered(:tied) => "Tied: {describe_order(:tied)}."
+    :same_event => "No: they're the same event."
+    :birth_unknown => "Can't tell: a birth time is unknown."
+    :in_doubt(order) => "Can't tell: a time is in doubt. At face value, {describe_order(order)}."
+  }
+}
+
+table describe_order(order: Order) -> Str {
+  :earlier => "the first event came before the second"
+  :later   => "the first event came after the second"
+  :tied    => "the two events are too close to separate"
+}
+
+fn describe_event(review: Review, subject: Subject, known: Event?) -> List<Text> {
+  what = "{subject.stamp.name.pad_end(8)}  {names.show(subject.name)}"
+  event = known else return ["  {"unknown".pad_end(times.show(0).size)}  {what}"]
+  row = "  {times.show(event.at)}  {what}"
+  doubt = event.doubt else return [row]
+
+  file = review.found.files[event.file]
+  evidence: List<Text> = match doubt {
+    :odd(oddity) => report.evidence_for(oddity, file, review)
+    :disturbed => [report.disturbance(file) else panic("a disturbed file says how")]
+  }
+
+  ["{row}  [{report.describe_doubt(doubt)}]"] + evidence.map(line => "    {line}")
+}
+
+fn describe_distance(first: Event, second: Event) -> Text {
+  (early, late) = if first.at <= second.at { (first, second) } else { (second, first) }
+  margin = (early.window.latest - early.at) + (late.at - late.window.earliest)
+  "They're {times.show_span(late.at - early.at)} apart, and it takes more than"
+    + " {times.show_span(margin)} to separate them."
+}
+
+fn describe_caution(review: Review, caution: Caution) -> Text {
+  files = review.found.files
+  match caution {
+    :different_disks => "the files are on different disks, whose clocks may not have agreed."
+    :clock_went_back(index) => "{report.label(files[index])} was changed before it was born, so the clock may have been set back."
+    :may_date_a_copy(index) => "{report.label(files[index])} was modified before it was born, so its other times may be a copy's."
+    :may_have_been_set(index) => "{report.label(files[index])} was changed later on. A rename or a chmod does that, but so does setting its time."
+  }
+}

@@ -1,0 +1,38 @@
+import ./samples { at_second, file, night, review_of }
+
+fn answer_to(first: Str, second: Str) -> Text {
+  review = review_of([
+    file("in", night, night, night),
+    file("out", none, at_second(5), at_second(9)),
+    file("copy", at_second(3), at_second(-60), at_second(3)),
+  ])
+  (some(one), some(other)) = (Subject.parse(first), Subject.parse(second)) else panic("a typo")
+  describe(review, one, other, questions.ask(review, one, other)).join("\n")
+}
+
+test "a yes shows both times, the margin and any caution" {
+  expect answer_to("born:in", "modified:out") == """
+    Yes: the first event came before the second.
+      2027-01-05 02:00:00.123456789  born      in
+      2027-01-05 02:00:05.123456789  modified  out
+    They're 5 s apart, and it takes more than 10 ms to separate them.
+    Note: out was changed later on. A rename or a chmod does that, but so does setting its time.
+    """
+}
+
+test "an unknown birth is shown as unknown" {
+  expect answer_to("born:out", "born:in") == """
+    Can't tell: a birth time is unknown.
+      unknown                        born      out
+      2027-01-05 02:00:00.123456789  born      in
+    """
+}
+
+test "an altered time comes with its evidence" {
+  shown = answer_to("modified:copy", "born:in")
+  expect shown.starts_with(
+    "Can't tell: a time is in doubt. At face value, the first event came before"
+  )
+  expect shown.contains("copy  [altered: modified before it was born]\n")
+  expect shown.contains("It was modified 1 min 3 s before it was born")
+}
