@@ -77,36 +77,53 @@ fn grid_of(instants: [Instant]) -> Grid {
 
 fn is_on(instants: [Instant], grid: Grid) -> Bool { instants.all(at => at % grid.nanos == 0) }
 
-// Shorter gaps come from kernels that sometimes read a finer clock. Over longer ones, the clock's
-// drift would hide the tick.
+// Since Linux 6.13 some readings come from a finer clock, so not every gap is in whole ticks, and
+// the shortest say nothing.
 const shortest_gap = 500 * microsecond
-const longest_gap = 200 * millisecond
-const drift_allowed = 30 * microsecond
-const gaps_needed = 5
+
+// A clock's drift may hide its tick over a long gap, but a quiet job leaves few short ones.
+const longest_gaps = [200 * millisecond, 10 * second]
 
 // Readings of a ticking clock are a whole number of ticks apart. Returns the coarsest tick that
-// explains at least three quarters of the gaps between neighboring readings.
+// shows in the gaps between neighboring readings.
 fn tick_of(take readings: List<Instant>) -> Tick {
   readings.sort()
-  var gaps = List<Int>()
-  for index in 1..readings.size {
-    gap = readings[index] - readings[index - 1]
-    if shortest_gap <= gap <= longest_gap { gaps.push(Int(gap)) }
-  }
-
-  if gaps.size < gaps_needed { return :assumed }
 
   // Times on a grid are whole steps of it apart anyway, so a tick no coarser than that can't show.
   grid = grid_of(readings)
-  for tick in Tick.all {
-    explained = gaps.count(gap => is_whole_ticks(gap, tick))
-    if tick.nanos > grid.nanos and explained * 4 >= gaps.size * 3 { return tick }
+  for longest in longest_gaps {
+    gaps = gaps_between(readings, longest)
+    for tick in Tick.all {
+      if tick != :assumed and tick.nanos > grid.nanos and shows_in(gaps, tick) { return tick }
+    }
   }
 
   :assumed
 }
 
+// Ten milliseconds are also ten ticks of one. So that a chance fit can't make a clock seem finer
+// than it is, some of the gaps have to fit no coarser tick.
+fn shows_in(gaps: [Int], tick: Tick) -> Bool {
+  fitting = gaps.filter(gap => is_whole_ticks(gap, tick))
+  its_own = fitting.count(gap => {
+    not Tick.all.any(other => other.nanos > tick.nanos and is_whole_ticks(gap, other))
+  })
+
+  fitting.size >= 4 and fitting.size * 2 >= gaps.size and its_own >= 2
+}
+
+fn gaps_between(readings: [Instant], longest: Int) -> List<Int> {
+  var gaps = List<Int>()
+  for index in 1..readings.size {
+    gap = readings[index] - readings[index - 1]
+    if shortest_gap <= gap <= longest { gaps.push(Int(gap)) }
+  }
+
+  gaps
+}
+
+// A hundredth of a tick is allowed for drift.
 fn is_whole_ticks(gap: Int, tick: Tick) -> Bool {
   over = gap % tick.nanos
-  min(over, tick.nanos - over) <= drift_allowed
+  min(over, tick.nanos - over) <= tick.nanos / 100
 }

@@ -19,13 +19,24 @@ test "each kernel's tick is found, though the clock drifts" {
   expect tick_of(readings_after([1, 0, 2, 1, 7, 1, 5_000].map(ticks => ticks * drifting))) == tick
 }
 
-test "a tick needs five gaps, and three quarters of them have to fit" {
+test "a tick has to explain four gaps, and half of all" {
   fits = 4 * millisecond
   stray = 1_234_567
-  expect tick_of(readings_after([fits; 4])) == :assumed
-  expect tick_of(readings_after([fits; 5])) == :hz_250
-  expect tick_of(readings_after([fits, fits, fits, stray, fits, fits, fits, stray])) == :hz_250
-  expect tick_of(readings_after([fits, fits, fits, stray, fits, fits, stray])) == :assumed
+  expect tick_of(readings_after([fits; 3])) == :assumed
+  expect tick_of(readings_after([fits; 4])) == :hz_250
+  expect tick_of(readings_after(List.filled(4, fits) + List.filled(4, stray))) == :hz_250
+  expect tick_of(readings_after(List.filled(4, fits) + List.filled(5, stray))) == :assumed
+}
+
+test "one chance fit doesn't make a coarse clock seem fine" {
+  expect tick_of(readings_after([10, 20, 10, 7].map(ms => ms * millisecond))) == :assumed
+}
+
+test "the tick shows in a quiet job on a kernel that mixes fine and coarse readings" {
+  measured = [
+    198_956_068, 5_845_703, 998_154_252, 299_999_986, 1_003_999_955, 499_999_977, 4_000_000,
+  ]
+  expect tick_of(readings_after(measured)) == :hz_250
 }
 
 test "a grid of milliseconds isn't taken for a tick" {

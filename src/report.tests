@@ -14,7 +14,7 @@ test "steps, ties and chains" {
     file("in.csv", night, night, night),
     file("a", later, later, later),
     file("b", later + 1_000, at_second(5), at_second(5)),
-    file("c", at_second(5) + 7 * millisecond, at_second(5) + 14 * millisecond, at_second(9)),
+    file("c", at_second(5) + 7_300_000, at_second(5) + 14_600_000, at_second(9)),
   ])
   expect report_on(review) == """
     CLOCK (estimated from the times themselves)
@@ -30,8 +30,8 @@ test "steps, ties and chains" {
         2027-01-05 02:00:02.123457789  born                     b
       Step 3, 2.9 s later: a chain of ties, in which rows within 10 ms may be in either order
         2027-01-05 02:00:05.123456789  modified, changed        b
-        2027-01-05 02:00:05.130456789  born                     c
-        2027-01-05 02:00:05.137456789  modified                 c
+        2027-01-05 02:00:05.130756789  born                     c
+        2027-01-05 02:00:05.138056789  modified                 c
       Step 4, 3.9 s later
         2027-01-05 02:00:09.123456789  changed                  c
 
