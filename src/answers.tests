@@ -15,7 +15,7 @@ test "a yes shows both times, the margin and any caution" {
     Yes: the first event came before the second.
       2027-01-05 02:00:00.123456789  born      in
       2027-01-05 02:00:05.123456789  modified  out
-    They're 5 s apart, and it takes more than 10 ms to separate them.
+    They're 5 s apart, and it takes more than 20 ms to separate them.
     Note: out was changed later on. A rename or a chmod does that, but so does setting its time.
     """
 }

@@ -27,6 +27,10 @@ pub table Tick | nanos: Int {
   assumed      | 10_000_000
 }
 
+// How far a reading can be behind the real time. The kernel adds only whole ticks to its clock, so
+// that may be nearly a tick behind when it's updated, and then it stands still for another.
+pub fn Tick.lag(self) -> Int { 2 * @nanos }
+
 // A disk may keep each kind of time on its own grid, as FAT does. A kind that no file has is
 // absent.
 pub data DiskClock { tick: Tick, grids: Map<Stamp, Grid> }

@@ -22,7 +22,7 @@ pub data Finding { oddity: Oddity, stamp: Stamp }
 
 // Whether this clock could have left the timestamp `at` for something that happened at `moment`.
 spec fn could_record(clock: DiskClock, stamp: Stamp, moment: i128, at: Instant) -> Bool {
-  clock.grids.get(stamp) is some(grid) and at <= moment <= at + grid.nanos + clock.tick.nanos
+  clock.grids.get(stamp) is some(grid) and at <= moment <= at + grid.nanos + 2 * clock.tick.nanos
 }
 
 pub fn find(file: File, clock: DiskClock, scan_ended: Instant) -> List<Finding> {

@@ -19,8 +19,8 @@ test "each contradiction is called altered" {
 }
 
 test "a contradiction has to be larger than the clock's coarseness" {
-  expect oddities_of(file("a", night + 10 * millisecond, night, at_second(1))).is_empty()
-  expect oddities_of(file("a", night + 11 * millisecond, night, at_second(1)))
+  expect oddities_of(file("a", night + 20 * millisecond, night, at_second(1))).is_empty()
+  expect oddities_of(file("a", night + 21 * millisecond, night, at_second(1)))
     == [:modified_before_born]
 }
 

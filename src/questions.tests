@@ -1,4 +1,4 @@
-import ./clocks
+import ./clocks { Grid, Tick }
 import ./evidence { File }
 import ./samples { at_second, file, night, review_of }
 
@@ -45,24 +45,32 @@ test "each caution" {
   expect answer("born:in", "born:out", job() + [reversed]).cautions == [:clock_went_back(5)]
 }
 
-// A write that happened at `moment`, on a disk of its own with this tick and grid.
-fn written(name: Str, device: Int, moment: i128, tick: clocks.Tick, grid: clocks.Grid) -> File {
-  reading = moment - moment % tick.nanos
+type Halves = Int where 0 <= it <= 2
+
+// A write that happened at `moment`, on a disk of its own. Its clock is also `behind` half ticks.
+fn written(name: Str, device: Int, moment: i128, tick: Tick, behind: Halves, grid: Grid) -> File {
+  reading = moment - moment % tick.nanos - behind * tick.nanos / 2
   stored = reading - reading % grid.nanos
   file(name, stored, stored, stored, device)
 }
 
-// Linux's own ticks are those that `assumed` covers.
 test "a yes or a no is right about what really happened, on any two of Linux's disks" (
-  offsets: [u32; 2],
-  scale: u8,
-  grids: [clocks.Grid; 2],
+  offsets: [u8; 2],
+  behind: [Halves; 2],
+  grids: [Grid; 2],
 ) {
-  tick = each(clocks.Tick.hz_100, clocks.Tick.hz_250, clocks.Tick.hz_1000)
-  moments = offsets.map(offset => i128(night) + (offset >> (scale % 16)))
-  files = [written("a", 1, moments[0], tick, grids[0]), written("b", 2, moments[1], tick, grids[1])]
+  tick = each(Tick.hz_100, Tick.hz_250, Tick.hz_1000)
+  unit = each(700_001, 7_000_001, 700_000_001)
+  moments = offsets.map(offset => i128(offset) * unit + night)
+  files = [
+    written("a", 1, moments[0], tick, behind[0], grids[0]),
+    written("b", 2, moments[1], tick, behind[1], grids[1]),
+  ]
+
   verdict = answer("born:a", "modified:b", files).verdict
   if verdict == :ordered(:earlier) { expect moments[0] < moments[1] }
   if verdict == :ordered(:later) { expect moments[0] > moments[1] }
-  if moments[1] - moments[0] > 4_100_000_000 { expect verdict == :ordered(:earlier) }
+
+  // Two times on FAT's grid are separate from three of its units apart.
+  if moments[1] - moments[0] > 6_020_000_000 { expect verdict == :ordered(:earlier) }
 }

@@ -143,12 +143,13 @@ fn describe_clock(clock: DiskClock) -> List<Text> {
   grids = clock.grids.map((stamp, grid) => "{stamp.name} {times.show_span(grid.nanos)}")
   tick = times.show_span(clock.tick.nanos)
   [
-    "Times are stored in steps of: {grids.join(", ")}.",
+    "Times are stored in units of: {grids.join(", ")}.",
     if clock.tick == :assumed {
-      "No regular tick shows in them, so {tick} is allowed for, the coarsest that Linux has."
+      "No regular tick shows in them, so {tick} is assumed, the coarsest that Linux has."
     } else {
       "The clock ticked about every {tick}."
     },
+    "A time may be up to {times.show_span(clock.tick.lag())} behind its event, plus one unit.",
   ]
 }
 

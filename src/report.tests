@@ -14,13 +14,14 @@ test "steps, ties and chains" {
     file("in.csv", night, night, night),
     file("a", later, later, later),
     file("b", later + 1_000, at_second(5), at_second(5)),
-    file("c", at_second(5) + 7_300_000, at_second(5) + 14_600_000, at_second(9)),
+    file("c", at_second(5) + 17_300_000, at_second(5) + 34_600_000, at_second(9)),
   ])
   expect report_on(review) == """
     CLOCK (estimated from the times themselves)
       On the disk of in.csv
-        Times are stored in steps of: born 1 ns, modified 1 ns, changed 1 ns.
-        No regular tick shows in them, so 10 ms is allowed for, the coarsest that Linux has.
+        Times are stored in units of: born 1 ns, modified 1 ns, changed 1 ns.
+        No regular tick shows in them, so 10 ms is assumed, the coarsest that Linux has.
+        A time may be up to 20 ms behind its event, plus one unit.
 
     TIMELINE (UTC)
       Step 1
@@ -28,10 +29,10 @@ test "steps, ties and chains" {
       Step 2, 2 s later: tied, so their order is unknown
         2027-01-05 02:00:02.123456789  born, modified, changed  a
         2027-01-05 02:00:02.123457789  born                     b
-      Step 3, 2.9 s later: a chain of ties, in which rows within 10 ms may be in either order
+      Step 3, 2.9 s later: a chain of ties, in which rows within 20 ms may be in either order
         2027-01-05 02:00:05.123456789  modified, changed        b
-        2027-01-05 02:00:05.130756789  born                     c
-        2027-01-05 02:00:05.138056789  modified                 c
+        2027-01-05 02:00:05.140756789  born                     c
+        2027-01-05 02:00:05.158056789  modified                 c
       Step 4, 3.9 s later
         2027-01-05 02:00:09.123456789  changed                  c
 

@@ -5,14 +5,14 @@ import ./times { Instant, Stamp }
 // Both ends are included.
 pub data Window { earliest: i128, latest: i128 } where earliest <= latest
 
-// A timestamp is behind the event by up to a tick, and is then rounded down to its grid. Only FAT's
-// grid of two seconds may have been rounded up, which Windows does.
+// A timestamp is behind the event by up to two ticks, and is then rounded down to its grid. Only
+// FAT's grid of two seconds may have been rounded up, which Windows does.
 pub fn around(at: Instant, grid: Grid, tick: Tick) -> Window {
   claim result.earliest <= at <= result.latest
 
   // The real moment is in the window, even if the disk's grid is finer than was estimated.
   claim every moment: Instant, lag: Int, real: Grid {
-    if 0 <= lag <= tick.nanos
+    if 0 <= lag <= 2 * tick.nanos
         and real.nanos <= grid.nanos
         and at <= moment - lag < at + real.nanos {
       result.earliest <= moment <= result.latest
@@ -21,7 +21,7 @@ pub fn around(at: Instant, grid: Grid, tick: Tick) -> Window {
 
   Window {
     earliest: if grid == :two_seconds { at - grid.nanos } else { at },
-    latest: at + grid.nanos + tick.nanos,
+    latest: at + grid.nanos + tick.lag(),
   }
 }
 

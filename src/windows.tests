@@ -5,11 +5,11 @@ fn are_apart(gap: Int, grid: Grid, tick: Tick) -> Bool {
   around(night, grid, tick).precedes(around(night + gap, grid, tick))
 }
 
-test "neighboring ticks are tied" {
+test "times up to two ticks apart are tied" {
   expect not are_apart(0, :nanosecond, :hz_250)
-  expect not are_apart(4 * millisecond, :nanosecond, :hz_250)
-  expect are_apart(5 * millisecond, :nanosecond, :hz_250)
-  expect not are_apart(5 * millisecond, :nanosecond, :assumed)
+  expect not are_apart(8 * millisecond, :nanosecond, :hz_250)
+  expect are_apart(9 * millisecond, :nanosecond, :hz_250)
+  expect not are_apart(9 * millisecond, :nanosecond, :assumed)
 }
 
 test "neighboring seconds are tied on a disk that stores whole seconds" {
