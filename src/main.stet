@@ -1,6 +1,7 @@
 // timeline show FOLDER
 // timeline before FOLDER FIRST SECOND
 import cli
+import exec
 import io
 import system
 import ./answers
@@ -9,6 +10,10 @@ import ./questions { Subject, Verdict }
 import ./report
 import ./review { Review }
 import ./scan
+
+// Looking changes nothing: the program only reads, apart from running the one `stat` command that
+// package.stet allows.
+claim never uses files except [files.read, exec.run]
 
 // Reconstructs the order of events in a failed job's folder from its files' timestamps.
 //

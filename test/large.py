@@ -1,0 +1,45 @@
+#!/usr/bin/env python3
+"""Runs both commands on a wide folder, a deep one, and a file with many names."""
+import os
+import subprocess
+
+PROGRAM = os.environ["PROGRAM"]
+FILES = int(os.environ.get("FILES", 30_000))
+LINKS = 5_000
+DEPTH = 300  # With these names, the deepest paths are too long for the system to take whole.
+
+
+def run(*arguments):
+    return subprocess.run([PROGRAM, *arguments], capture_output=True, text=True, timeout=300)
+
+
+os.mkdir("job")
+for number in range(FILES):
+    if number % 1000 == 0:
+        os.mkdir(f"job/batch{number // 1000}")
+    open(f"job/batch{number // 1000}/part{number}", "w").close()
+for number in range(LINKS):
+    os.link("job/batch0/part0", f"job/hard{number}")
+    os.symlink("nowhere", f"job/soft{number}")
+
+folder = os.open("job", os.O_RDONLY)
+for _ in range(DEPTH):
+    os.mkdir("one_level_further_down", dir_fd=folder)
+    below = os.open("one_level_further_down", os.O_RDONLY, dir_fd=folder)
+    os.close(folder)
+    folder = below
+os.close(os.open("bottom", os.O_CREAT, dir_fd=folder))
+
+shown = run("show", "job")
+assert shown.returncode == 0, shown.stderr
+assert "altered" not in shown.stdout
+
+rows = [line for line in shown.stdout.splitlines() if line.startswith("    2")]
+entries = 1 + (FILES + 999) // 1000 + FILES + LINKS + DEPTH + 1
+has_births = subprocess.check_output(["stat", "--format=%W", "job"]).strip() != b"0"
+for stamp in ["modified", "changed"] + ["born"] * has_births:
+    assert sum(stamp in row for row in rows) == entries, stamp
+
+asked = run("before", "job", "modified:hard7", f"changed:soft{LINKS - 1}")
+assert asked.returncode == 0, asked
+subprocess.run(["rm", "-r", "job"], check=True)
