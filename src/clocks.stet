@@ -63,7 +63,7 @@ fn clock_of(samples: Map<Stamp, List<Instant>>) -> DiskClock {
 
 // Returns the coarsest grid that all of the times are on. A few times may be on a coarser one than
 // their disk's by chance, which only makes for more ties.
-fn grid_of(instants: [Instant]) -> Grid {
+pub fn grid_of(instants: [Instant]) -> Grid {
   claim is_on(instants, result)
 
   // The estimate is never finer than the grid that the disk really has.

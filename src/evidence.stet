@@ -29,7 +29,7 @@ pub type Disturbance =
   | names_differ         // The two looks found it under different names.
   | appeared             // Only the second look found it.
   | vanished             // Only the first look found it.
-  | changed_after_start  // Both looks agree, but on a change time that's within the scan.
+  | changed_after_start  // Both looks agree, but on a change time that may be within the scan.
 
 // A file of any kind, including a folder or a symbolic link, as it was first seen.
 pub data File {

@@ -1,5 +1,7 @@
 // Combines two walks through the folder into one list of files, and marks those that changed.
+import ./clocks
 import ./evidence { Disturbance, File, FileId, Period, Sighting }
+import ./times { Instant }
 
 // Returns each file once, in the order that they were first seen.
 pub fn combine(
@@ -44,14 +46,20 @@ fn compare(file: File, again: read File?, period: Period) -> Disturbance? {
       and later.disturbance is none
       and (later.status, later.name, later.other_names)
         == (file.status, file.name, file.other_names)
-      and not (period.started < file.status.changed <= period.ended))
+      and not may_be_during(file.status.changed, period))
 
   later = again else return :vanished
   if later.status != file.status { return :differs(later.status) }
   if later.disturbance is not none { return later.disturbance }
   if later.name != file.name or later.other_names != file.other_names { return :names_differ }
-  if period.started < file.status.changed <= period.ended { return :changed_after_start }
+  if may_be_during(file.status.changed, period) { return :changed_after_start }
   none
+}
+
+// A disk that stores whole seconds dates a change at the start of its second, which may be before
+// the scan. The scan has already waited out the clock's lag.
+fn may_be_during(changed: Instant, period: Period) -> Bool {
+  changed + clocks.grid_of([changed]).nanos > period.started and changed <= period.ended
 }
 
 fn add_names(edit file: File, later: File) {

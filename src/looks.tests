@@ -1,4 +1,5 @@
 import ./evidence { Status }
+import ./samples { night }
 
 type Two = Int where 0 <= it <= 1
 type Three = Int where 0 <= it <= 2
@@ -6,15 +7,23 @@ type Three = Int where 0 <= it <= 2
 // What's found under one name. With so few values, names often share a file.
 data Entry { device: Two, inode: Two, changed: Three }
 
-// Only a change time of 2 is within it.
-const period = Period { started: 1, ended: 2 }
+// Only an entry whose `changed` is 2 is within it.
+const period = Period { started: night + 2, ended: night + 2 }
 
 fn walk(entries: [Entry?; 3]) -> List<Sighting> {
   var sightings = List<Sighting>()
   for index, slot in entries {
     entry = slot else continue
     id = FileId { device: entry.device, inode: entry.inode }
-    status = Status { id, kind: :file, size: 0, links: 1, modified: 0, changed: entry.changed }
+    status = Status {
+      id,
+      kind: :file,
+      size: 0,
+      links: 1,
+      modified: 0,
+      changed: night + entry.changed,
+    }
+
     sightings.push(Sighting { name: "name{index}", status })
   }
 
@@ -41,7 +50,7 @@ test "each file appears once with all of its names, and is marked just if it cha
     expect Set.of(both.map(sighting => sighting.name)).keys() == [file.name] + file.other_names
 
     is_quiet = before == after and both.all(sighting => sighting.status == file.status)
-    expect (file.disturbance is none) == (is_quiet and file.status.changed != 2)
+    expect (file.disturbance is none) == (is_quiet and file.status.changed != night + 2)
   }
 }
 
@@ -52,8 +61,17 @@ test "the mark says what happened" {
   expect marks([none, none, none], [quiet, none, none]) == [some(:appeared)]
   expect marks([quiet, none, none], [none, quiet, none]) == [some(:names_differ)]
   expect marks([recent, none, none], [recent, none, none]) == [some(:changed_after_start)]
-  expect marks([quiet, none, none], [recent, none, none])
-    is [some(:differs(Status { changed: 2, .. }))]
+  expect marks([quiet, none, none], [recent, none, none]) is [some(:differs(later))]
+    and later.changed == night + 2
+}
+
+test "a change in the second that the scan began in may have been during it" {
+  whole_second = night - night % times.second - times.second
+  expect may_be_during(whole_second, Period { started: whole_second + 999_999_999, ended: night })
+  expect not may_be_during(whole_second, Period {
+    started: whole_second + times.second,
+    ended: night,
+  })
 }
 
 fn marks(first: [Entry?; 3], second: [Entry?; 3]) -> List<Disturbance?> {

@@ -11,6 +11,7 @@ fn with_job(scene: fn()) {
     files: [("job/in.csv", "a"), ("job/logs/run.log", "b")],
     () => {
       Exec.only_scripts = true  // This machine has no `stat`.
+      wait(1m)                  // The job is over before the review.
       scene()
     },
   )

@@ -170,7 +170,7 @@ pub fn disturbance(file: File) -> Text? {
     :names_differ => "was found under different names by the second look"
     :appeared => "was found only by the second look"
     :vanished => "wasn't found by the second look"
-    :changed_after_start => "has a change time that falls within the scan"
+    :changed_after_start => "has a change time that may fall within the scan"
   }
 
   "{label(file)} {what}"

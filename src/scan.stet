@@ -3,12 +3,16 @@ import file_details
 import file_trees
 import io
 import system { FileTime, OpenFile }
+import tasks
 import unix { FileInfo, Metadata }
+import ./clocks { Tick }
 import ./evidence { Birth, Evidence, FileId, Period, Sighting, Status, Unread }
 import ./looks
 import ./names { Name }
 import ./stat_tool
 import ./times { Instant }
+
+const longest_lag = Duration.from_ms(Tick.hz_64.lag().ceil_div(times.millisecond))
 
 // What one walk through the folder came across.
 data Look { sightings: List<Sighting>, unread: List<Unread> = [] }
@@ -18,6 +22,10 @@ data Look { sightings: List<Sighting>, unread: List<Unread> = [] }
 pub fn scan(folder: Path) -> Evidence {
   started = now()
   top = io.Folder.open_to_read(folder)
+
+  // Timestamps lag. Without this pause, a change during the first look could be dated before it.
+  if tasks.sleep(longest_lag) is not :woke { fail io.error(folder, :canceled) }
+
   var first = look(top, wants_births: true)
   stat_tool.fill_in_births(folder, edit first.sightings)
   var second = look(top, wants_births: false)

@@ -1,7 +1,6 @@
 import exec { Exec, FakeExec, FakeStreams, Script, Scripts }
 import net { Net }
 import system { Disk, FakeDisk, Fs }
-import tasks
 import unix { FakeProcess, Process, FileControl, FileIdentity, FileInfo }
 
 fn job_disk() -> FakeDisk {
@@ -78,6 +77,7 @@ test "a pipe is never opened" {
 test "files that another program changes during the scan are marked, and no others" {
   Exec.register_once("stat", Script { steps: [:sleep(2s)] })
   Fs.files["job/logs/scratch"] = []
+  _ = tasks.sleep(1m)
   var found: Evidence? = none
   _ = tasks.all(
     () => found = scan("job"),
@@ -92,4 +92,9 @@ test "files that another program changes during the scan are marked, and no othe
   files = found?.files else panic("the scan has ended")
   expect files.filter(file => file.disturbance is none).map(file => file.name) == [".", "in.csv"]
   expect files.size == 6
+}
+
+test "the first look begins only once the clock's lag has passed" {
+  period = scan("job").period
+  expect period.ended - period.started >= 2 * 15_625_000
 }
