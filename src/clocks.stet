@@ -64,11 +64,11 @@ fn clock_of(samples: Map<Stamp, List<Instant>>) -> DiskClock {
 // Returns the coarsest grid that all of the times are on. A few times may be on a coarser one than
 // their disk's by chance, which only makes for more ties.
 pub fn grid_of(instants: [Instant]) -> Grid {
-  claim is_on(instants, result)
+  claim every at in instants { at % result.nanos == 0 }
 
   // The estimate is never finer than the grid that the disk really has.
   claim every real: Grid {
-    if is_on(instants, real) { result.nanos >= real.nanos }
+    if instants.all(at => at % real.nanos == 0) { result.nanos >= real.nanos }
   }
 
   var coarsest = Grid.nanosecond

@@ -31,6 +31,11 @@ pub fn Review.event(self, index: Size, stamp: Stamp) -> Event? {
     event.doubt == :disturbed
   }
 
+  // So is every time that an oddity was found in.
+  claim if result is some(event) and event.doubt is none {
+    every finding in @findings(@found.files[index]) { finding.stamp != stamp }
+  }
+
   file = @found.files[index]
   at = try file.time(stamp)
   window = windows.on_disk(at, stamp, @clock_of(file))
