@@ -140,7 +140,10 @@ fn describe_reversal(file: File, earlier: Stamp, later: Stamp) -> Text {
 }
 
 fn describe_clock(clock: DiskClock) -> List<Text> {
-  grids = clock.grids.map((stamp, grid) => "{stamp.name} {times.show_span(grid.nanos)}")
+  grids = Stamp.all.filter_map(stamp => {
+    "{stamp.name} {times.show_span((try clock.grids.get(stamp)).nanos)}"
+  })
+
   tick = times.show_span(clock.tick.nanos)
   [
     "Times are stored in units of: {grids.join(", ")}.",

@@ -109,3 +109,8 @@ test "each kind of gap is listed" {
 
     """)
 }
+
+test "the clock's units are listed in one order, whichever file comes first" {
+  review = review_of([file("a", none, night, night), file("b", night, night, night)])
+  expect report_on(review).contains("born 1 ns, modified 1 ns, changed 1 ns.")
+}
