@@ -3,6 +3,8 @@
 ## Open questions
 - **Are access times "under review"?** SPEC.md names modification, change and birth times, so they
   aren't collected. Listing a folder may update that folder's access time, as `ls` would.
+- **Is a forged time that fits between birth and last change "altered"?** No: a write and a later
+  chmod leave the same times.
 - **Is a time in the future "altered"?** Not by itself: a file server with a steady clock that runs
   ahead of the reviewer's would produce it. It's pointed out as doubtful.
 
@@ -15,3 +17,20 @@
 5. Each file appears once, however many hard links it has, and no symbolic link is followed.
 6. A file that changes during the scan is marked, and whatever couldn't be read is listed.
 7. I never get a plain yes or no that rests on a time that can't be taken at face value.
+
+## Other rules
+- FOLDER itself may be a symbolic link, since the reviewer named it. Other disks that are mounted
+  inside it are walked, and each has its own clock estimate.
+- If no tick shows in the birth and change times, 10 ms is assumed, so times within 20 ms are tied.
+- A time on a grid of 2 s may also have been rounded up, as Windows does on FAT.
+- Events on different disks are ordered as if their clocks agreed, with a caution that says so.
+- A birth time of exactly zero counts as unknown.
+- When a modification time contradicts another, it's the modification time that's marked.
+- A file that changed during the scan is shown as it was first seen, and is never called altered.
+  One that appeared after the first walk has an unknown birth time.
+- On a disk that stores whole seconds, a file that changed in the second that the scan began in is
+  marked as changed during the scan.
+- A minute or more without an event is pointed out on the timeline.
+- `before` answers no for two names of the same event, and a name that wasn't found is an error.
+- A name with unusual characters is quoted as bash would read it. A time outside the years 0 to 9999
+  is written as `@` and its seconds since 1970.
