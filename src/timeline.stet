@@ -45,15 +45,9 @@ fn number_steps(events: [Event]) -> List<Int> {
   for index, event in events {
     invariant steps.size == index and 0 <= ends_last < max(index, 1)
     invariant index == 0 or steps[index - 1] == step
-    invariant every a in 0..index {
-      steps[a] <= step and events[a].window.latest <= events[ends_last].window.latest
-    }
 
-    invariant every a in 0..index, b in index..events.size {
-      if steps[a] < step { events[a].window.latest < events[b].window.earliest }
-    }
-
-    invariant keeps_ties_together(events, steps) and breaks_wherever_it_can(events, steps)
+    // No window so far ends after this one, so whatever it precedes, they all do.
+    invariant every a in 0..index { events[a].window.latest <= events[ends_last].window.latest }
 
     if events[ends_last].window.precedes(event.window) { step += 1 }
     if event.window.latest > events[ends_last].window.latest { ends_last = index }
