@@ -86,17 +86,47 @@ fn is_on(instants: [Instant], grid: Grid) -> Bool { instants.all(at => at % grid
 const shortest_gap = 500 * microsecond
 
 // A clock's drift may hide its tick over a long gap, but a quiet job leaves few short ones.
-const longest_gaps = [200 * millisecond, 10 * second]
+const longest_gap = 10 * second
+const longest_gaps = [200 * millisecond, longest_gap]
+
+// The time between two neighboring readings.
+data Gap { from: Instant, to: Instant } where shortest_gap <= to - from <= longest_gap
+
+fn Gap.nanos(self) -> Int { Int(@to - @from) }
+
+// Whether a clock that keeps this tick without drifting, and once read `start`, could read `at`.
+spec fn is_on_beat(at: Instant, start: Instant, tick: Tick) -> Bool {
+  opaque
+  (at - start).floor_mod(tick.nanos) == 0
+}
+
+spec fn is_ticking(readings: [Instant], tick: Tick, start: Instant, stray: Instant) -> Bool {
+  every at in readings { at == stray or is_on_beat(at, start, tick) }
+}
 
 // Readings of a ticking clock are a whole number of ticks apart. Returns the coarsest tick that
 // shows in the gaps between neighboring readings.
 fn tick_of(take readings: List<Instant>) -> Tick {
+  // A clock is never taken for a finer one, even if one reading came from elsewhere.
+  claim every real: Tick, start: Instant, stray: Instant {
+    if is_ticking(old readings, real, start, stray) {
+      result == :assumed or result.nanos >= real.nanos
+    }
+  }
+
   readings.sort()
+  prove every at in readings { (old readings).has(at) }
 
   // Times on a grid are whole steps of it apart anyway, so a tick no coarser than that can't show.
   grid = grid_of(readings)
   for longest in longest_gaps {
     gaps = gaps_between(readings, longest)
+    prove every real: Tick, start: Instant, stray: Instant {
+      if is_ticking(readings, real, start, stray) {
+        every gap in gaps { is_explained(gap, real, start, stray) }
+      }
+    }
+
     for tick in Tick.all {
       if tick != :assumed and tick.nanos > grid.nanos and shows_in(gaps, tick) { return tick }
     }
@@ -105,29 +135,79 @@ fn tick_of(take readings: List<Instant>) -> Tick {
   :assumed
 }
 
-// Ten milliseconds are also ten ticks of one. So that a chance fit can't make a clock seem finer
-// than it is, some of the gaps have to fit no coarser tick.
-fn shows_in(gaps: [Int], tick: Tick) -> Bool {
-  fitting = gaps.filter(gap => is_whole_ticks(gap, tick))
-  its_own = fitting.count(gap => {
-    not Tick.all.any(other => other.nanos > tick.nanos and is_whole_ticks(gap, other))
-  })
-
-  fitting.size >= 4 and fitting.size * 2 >= gaps.size and its_own >= 2
+// Whether the gap is between two of this clock's readings, or else has the stray one at an end.
+spec fn is_explained(gap: Gap, tick: Tick, start: Instant, stray: Instant) -> Bool {
+  gap.from == stray
+    or gap.to == stray
+    or (is_on_beat(gap.from, start, tick) and is_on_beat(gap.to, start, tick))
 }
 
-fn gaps_between(readings: [Instant], longest: Int) -> List<Int> {
-  var gaps = List<Int>()
+fn shows_in(gaps: [Gap], tick: Tick) -> Bool {
+  claim every real: Tick, start: Instant, stray: Instant {
+    if result and every gap in gaps { is_explained(gap, real, start, stray) } {
+      tick.nanos >= real.nanos
+    }
+  }
+
+  fitting = fitting_gaps(gaps, tick)
+  if fitting.size < 4 or fitting.size * 2 < gaps.size { return false }
+
+  // Ten milliseconds are also ten ticks of one, so two gaps have to fit no coarser tick. One stray
+  // reading can split a gap into two such, so they mustn't be neighbors.
+  early = fitting.first_where(gap => fits_none_coarser(gap, tick)) else return false
+  fitting.any(late => early.to < late.from and fits_none_coarser(late, tick))
+}
+
+fn fits_none_coarser(gap: Gap, tick: Tick) -> Bool {
+  claim every real: Tick, start: Instant {
+    if result and is_on_beat(gap.from, start, real) and is_on_beat(gap.to, start, real) {
+      tick.nanos >= real.nanos
+    }
+  }
+
+  not Tick.all.any(other => other.nanos > tick.nanos and is_whole_ticks(gap, other))
+}
+
+// A tick that's finer than the assumed one narrows the margins, so a rough fit won't do. Fine
+// readings often fit roughly, by chance or because the job kept a beat of its own. Only a clock's
+// own ticks are all the same length to within nanoseconds.
+fn fitting_gaps(gaps: [Gap], tick: Tick) -> List<Gap> {
+  claim every gap in result { gaps.has(gap) }
+
+  rough = gaps.filter(gap => is_whole_ticks(gap, tick))
+  if rough.is_empty() or tick.nanos >= Tick.assumed.nanos { return rough }
+
+  by_drift = rough.sorted_by(gap => F64(gap.nanos()) / F64(ticks_in(gap, tick)))
+  typical = by_drift[by_drift.size / 2]
+  rough.filter(gap => have_same_drift(gap, typical, tick))
+}
+
+// Allows for the rounding of a gap's two readings.
+const jitter_nanos = 5
+
+// Whether both gaps are whole ticks of one length.
+fn have_same_drift(one: Gap, other: Gap, tick: Tick) -> Bool {
+  (ticks, other_ticks) = (ticks_in(one, tick), ticks_in(other, tick))
+  mismatch = one.nanos() * other_ticks - other.nanos() * ticks
+  mismatch.abs() <= jitter_nanos * (ticks + other_ticks)
+}
+
+fn ticks_in(gap: Gap, tick: Tick) -> Int { (gap.nanos() + tick.nanos / 2) / tick.nanos }
+
+fn gaps_between(readings: [Instant], longest: Int) -> List<Gap> {
+  claim every gap in result { readings.has(gap.from) and readings.has(gap.to) }
+
+  var gaps = List<Gap>()
   for index in 1..readings.size {
-    gap = readings[index] - readings[index - 1]
-    if shortest_gap <= gap <= longest { gaps.push(Int(gap)) }
+    (from, to) = (readings[index - 1], readings[index])
+    if shortest_gap <= to - from <= longest { gaps.push(Gap { from, to }) }
   }
 
   gaps
 }
 
 // A hundredth of a tick is allowed for drift.
-fn is_whole_ticks(gap: Int, tick: Tick) -> Bool {
-  over = gap % tick.nanos
+fn is_whole_ticks(gap: Gap, tick: Tick) -> Bool {
+  over = gap.nanos() % tick.nanos
   min(over, tick.nanos - over) <= tick.nanos / 100
 }

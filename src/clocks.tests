@@ -1,3 +1,4 @@
+import random
 import ./samples { file, night }
 
 fn readings_after(gaps: [Int]) -> List<Instant> {
@@ -37,6 +38,47 @@ test "the tick shows in a quiet job on a kernel that mixes fine and coarse readi
     198_956_068, 5_845_703, 998_154_252, 299_999_986, 1_003_999_955, 499_999_977, 4_000_000,
   ]
   expect tick_of(readings_after(measured)) == :hz_250
+}
+
+test "real jobs on a 4 ms tick, which were once given a tick of 1 ms" {
+  measured = each(
+    [68925720, 10678947, 4990400, 3009600, 55237218, 8762782, 20000000, 8000000],
+    [120000000, 55000236, 48999764, 20000000, 31841797, 29865212, 1971971, 39049109],
+  )
+  expect tick_of(readings_after(measured)) == :assumed
+}
+
+test "one fine reading that lands on a whole millisecond doesn't make the tick 1 ms" {
+  expect tick_of(readings_after([8, 5, 3, 20, 12].map(ms => ms * millisecond))) == :assumed
+}
+
+test "a job's own beat isn't taken for the clock's" {
+  beat = [3_000_410, 2_999_720, 3_000_150, 2_999_880, 3_000_030, 3_001_200]
+  expect tick_of(readings_after(beat)) == :assumed
+}
+
+// The readings that a small job leaves on a kernel that mixes fine and coarse ones.
+fn mixed_readings(edit rng: random.Rng, tick: Tick, share_of_fine: F64) -> List<Instant> {
+  drift_per_billion = rng.between(-100_000, 100_000)
+  var elapsed = 0, readings = List<Instant>()
+  for _ in 0..rng.between(8, 16) {
+    elapsed += rng.below(60 * millisecond)
+    counted = if rng.chance(share_of_fine) { elapsed } else { elapsed - elapsed % tick.nanos }
+    readings.push(night + counted + counted * drift_per_billion / second)
+  }
+
+  readings
+}
+
+test "small jobs on mixed kernels are never given too fine a tick, and most get the right one" {
+  tick = each(Tick.hz_100, Tick.hz_250, Tick.hz_300, Tick.hz_1000)
+  var rng = random.new(1), right = 0
+  for _ in 0..2_000 {
+    expect tick_of(mixed_readings(edit rng, tick, 0.3)).nanos >= tick.nanos
+    if tick_of(mixed_readings(edit rng, tick, 0.05)) == tick { right += 1 }
+  }
+
+  expect right > 1_500
 }
 
 test "a grid of milliseconds isn't taken for a tick" {
