@@ -35,30 +35,120 @@ pub fn Tick.lag(self) -> Int { 2 * @nanos }
 // absent.
 pub data DiskClock { tick: Tick, grids: Map<Stamp, Grid> }
 
-// Returns the clock of each device.
-pub fn estimate(files: [File]) -> Map<Int, DiskClock> {
-  var samples = Map<Int, Map<Stamp, List<Instant>>>()
-  for file in files {
-    edit of_disk = samples.get_or_insert(file.status.id.device, Map())
-    for stamp in Stamp.all {
-      if file.time(stamp) is some(at) { of_disk.get_or_insert(stamp, []).push(at) }
-    }
+// Whether a file on this disk has this time.
+pub spec fn is_found(files: [File], device: Int, stamp: Stamp, at: Instant) -> Bool {
+  any file in files {
+    file.status.id.device == device and file.time(stamp) == some(at)
   }
-
-  Map.of_pairs(samples.map((device, of_disk) => (device, clock_of(of_disk))))
 }
 
-fn clock_of(samples: Map<Stamp, List<Instant>>) -> DiskClock {
-  // Any program can set a modification time, so those say nothing of the kernel's tick.
-  var readings = List<Instant>()
-  for stamp, instants in samples {
-    if stamp != :modified { readings.extend(instants) }
+// Whether this disk's times of one kind are all on the grid.
+pub spec fn stores_on(files: [File], device: Int, stamp: Stamp, grid: Grid) -> Bool {
+  every at: Instant {
+    if is_found(files, device, stamp, at) { at % grid.nanos == 0 }
+  }
+}
+
+// Whether this disk's birth and change times, apart from a stray one, are readings of one clock.
+spec fn ticks_by(files: [File], device: Int, tick: Tick, start: Instant, stray: Instant) -> Bool {
+  every at: Instant {
+    if is_found(files, device, :born, at) or is_found(files, device, :changed, at) {
+      at == stray or is_on_beat(at, start, tick)
+    }
+  }
+}
+
+// The estimate is the coarsest grid that this disk's times are on, whatever other disks hold.
+pub spec fn is_right_grid(estimated: Grid?, files: [File], device: Int, stamp: Stamp) -> Bool {
+  opaque
+  grid = estimated else return every at: Instant { not is_found(files, device, stamp, at) }
+  stores_on(files, device, stamp, grid) and every real: Grid {
+    if stores_on(files, device, stamp, real) { grid.nanos >= real.nanos }
+  }
+}
+
+spec fn is_no_finer_tick(estimated: Tick, files: [File], device: Int) -> Bool {
+  opaque
+  every real: Tick, start: Instant, stray: Instant {
+    if ticks_by(files, device, real, start, stray) {
+      estimated == :assumed or estimated.nanos >= real.nanos
+    }
+  }
+}
+
+pub spec fn describes(clock: DiskClock, files: [File], device: Int) -> Bool {
+  is_no_finer_tick(clock.tick, files, device)
+    and is_right_grid(clock.grids.get(:born), files, device, :born)
+    and is_right_grid(clock.grids.get(:modified), files, device, :modified)
+    and is_right_grid(clock.grids.get(:changed), files, device, :changed)
+}
+
+// Returns the clock of each device.
+pub fn estimate(files: [File]) -> Map<Int, DiskClock> {
+  claim every file in files { result.has(file.status.id.device) }
+  claim every device, clock in result { describes(clock, files, device) }
+
+  indexes = List.filled_by(files.size, index => index)
+  var clocks = Map<Int, DiskClock>()
+  for device, on_disk in indexes.group_by(index => files[index].status.id.device) {
+    clocks[device] = clock_of(files, device, on_disk)
   }
 
-  DiskClock {
-    tick: tick_of(readings),
-    grids: Map.of_pairs(samples.map((stamp, instants) => (stamp, grid_of(instants)))),
+  clocks
+}
+
+// Whether these are the positions of just this disk's files.
+spec fn are_on_disk(files: [File], device: Int, positions: [Int]) -> Bool {
+  (every index in positions {
+    0 <= index < files.size and files[index].status.id.device == device
+  })
+    and every index, file in files {
+      if file.status.id.device == device { positions.has(index) }
+    }
+}
+
+fn clock_of(files: [File], device: Int, on_disk: [Int]) -> DiskClock {
+  proved require are_on_disk(files, device, on_disk)
+  claim describes(result, files, device)
+
+  var grids = Map<Stamp, Grid>()
+  for stamp in Stamp.all {
+    if disk_grid(files, device, on_disk, stamp) is some(grid) { grids[stamp] = grid }
   }
+
+  DiskClock { tick: disk_tick(files, device, on_disk), grids }
+}
+
+fn disk_grid(files: [File], device: Int, on_disk: [Int], stamp: Stamp) -> Grid? {
+  proved require are_on_disk(files, device, on_disk)
+  claim is_right_grid(result, files, device, stamp)
+
+  instants = times_of(files, device, on_disk, stamp)
+  if instants.is_empty() { none } else { grid_of(instants) }
+}
+
+// Any program can set a modification time, so those say nothing of the kernel's tick.
+fn disk_tick(files: [File], device: Int, on_disk: [Int]) -> Tick {
+  proved require are_on_disk(files, device, on_disk)
+  claim is_no_finer_tick(result, files, device)
+
+  readings = times_of(files, device, on_disk, :born) + times_of(files, device, on_disk, :changed)
+  prove every at in readings {
+    is_found(files, device, :born, at) or is_found(files, device, :changed, at)
+  }
+
+  prove every real: Tick, start: Instant, stray: Instant {
+    if ticks_by(files, device, real, start, stray) { is_ticking(readings, real, start, stray) }
+  }
+
+  tick_of(readings)
+}
+
+fn times_of(files: [File], device: Int, on_disk: [Int], stamp: Stamp) -> List<Instant> {
+  proved require are_on_disk(files, device, on_disk)
+  claim every at: Instant { result.has(at) == is_found(files, device, stamp, at) }
+
+  on_disk.filter_map(index => files[index].time(stamp))
 }
 
 // Returns the coarsest grid that all of the times are on. A few times may be on a coarser one than

@@ -95,3 +95,13 @@ test "each disk and each kind of time has its own grid" {
   expect clocks[2].grids.values() == [:ten_milliseconds, :two_seconds, :two_seconds]
   expect clocks[3].grids.keys() == [:modified, :changed]
 }
+
+test "a disk's tick comes from its own birth and change times, and no others" {
+  fine = readings_after([millisecond; 5])
+  clocks = estimate(
+    fine.map(at => file("changed", none, night, at, device: 1))
+      + fine.map(at => file("born", at, night, night, device: 2))
+      + fine.map(at => file("set", night, at, night, device: 3))
+  )
+  expect clocks.values().map(clock => clock.tick) == [:hz_1000, :hz_1000, :assumed]
+}
