@@ -21,8 +21,40 @@ pub table Oddity         | is_altered: Bool | title: Str {
 pub data Finding { oddity: Oddity, stamp: Stamp }
 
 // Whether this clock could have left the timestamp `at` for something that happened at `moment`.
-spec fn could_record(clock: DiskClock, stamp: Stamp, moment: i128, at: Instant) -> Bool {
-  clock.grids.get(stamp) is some(grid) and at <= moment <= at + grid.nanos + 2 * clock.tick.nanos
+// On a grid of two seconds it may have been rounded up.
+pub spec fn could_record(clock: DiskClock, stamp: Stamp, moment: i128, at: Instant) -> Bool {
+  clock.grids.get(stamp) is some(grid)
+    and (at <= moment <= at + grid.nanos + 2 * clock.tick.nanos
+      or (grid == :two_seconds and at - grid.nanos <= moment <= at))
+}
+
+// The first moment that the clock could have recorded as this time of the file, and the last.
+spec fn earliest(at: Instant, stamp: Stamp, clock: DiskClock) -> Int {
+  if clock.grids.get(stamp) == :two_seconds { at - 2 * second } else { at }
+}
+
+spec fn latest(at: Instant, stamp: Stamp, clock: DiskClock) -> Int {
+  at + (clock.grids.get(stamp)?.nanos else 0) + 2 * clock.tick.nanos
+}
+
+spec fn came_before(file: File, first: Stamp, then: Stamp, clock: DiskClock) -> Bool {
+  file.time(first) is some(one)
+    and file.time(then) is some(other)
+    and latest(one, first, clock) < earliest(other, then, clock)
+}
+
+// What each oddity means, and which times it casts doubt on.
+pub spec fn applies(finding: Finding, file: File, clock: DiskClock, scan_ended: Instant) -> Bool {
+  stamp = finding.stamp
+  match finding.oddity {
+    :modified_before_born => stamp == :modified and came_before(file, :modified, :born, clock)
+    :modified_after_changed => stamp == :modified and came_before(file, :changed, :modified, clock)
+    :changed_before_born => stamp != :modified and came_before(file, :changed, :born, clock)
+    :in_future => file.time(stamp) is some(at) and earliest(at, stamp, clock) > scan_ended
+    :whole_second => stamp == :modified
+      and file.status.modified % 1_000_000_000 == 0
+      and file.status.changed % 1_000_000 != 0
+  }
 }
 
 pub fn find(file: File, clock: DiskClock, scan_ended: Instant) -> List<Finding> {
@@ -33,6 +65,18 @@ pub fn find(file: File, clock: DiskClock, scan_ended: Instant) -> List<Finding> 
         and could_record(clock, :modified, write, file.status.modified)
         and could_record(clock, :changed, change, file.status.changed) {
       every finding in result { not finding.oddity.is_altered }
+    }
+  }
+
+  // Nothing is reported that isn't so.
+  claim every finding in result { applies(finding, file, clock, scan_ended) }
+
+  // Every alteration is reported, and every time with a lesser oddity is reported for something.
+  claim every odd: Finding {
+    if file.disturbance is none and applies(odd, file, clock, scan_ended) {
+      any finding in result {
+        finding.stamp == odd.stamp and (finding.oddity == odd.oddity or not odd.oddity.is_altered)
+      }
     }
   }
 
@@ -55,10 +99,6 @@ pub fn find(file: File, clock: DiskClock, scan_ended: Instant) -> List<Finding> 
   findings
 }
 
-spec fn is_within(moment: i128, window: Window) -> Bool {
-  window.earliest <= moment <= window.latest
-}
-
 // Whether a birth, a last write and a last change at these moments are ordinary, and fit the times.
 spec fn explains(
   birth: i128,
@@ -69,15 +109,26 @@ spec fn explains(
   changed: Window,
 ) -> Bool {
   birth <= write <= change
-    and (if born is some(window) { is_within(birth, window) })
-    and is_within(write, modified)
-    and is_within(change, changed)
+    and (if born is some(window) { window.holds(birth) })
+    and modified.holds(write)
+    and changed.holds(change)
 }
 
 // A program can set a modification time and neither of the others, so that one takes the blame.
 fn contradictions(born: Window?, modified: Window, changed: Window) -> List<Finding> {
   claim result.is_empty() == any birth: i128, write: i128, change: i128 {
     explains(birth, write, change, born, modified, changed)
+  }
+
+  claim every finding: Finding {
+    result.has(finding) == match finding.oddity {
+      :modified_before_born =>
+        finding.stamp == :modified and born is some(birth) and modified.latest < birth.earliest
+      :modified_after_changed => finding.stamp == :modified and changed.latest < modified.earliest
+      :changed_before_born =>
+        finding.stamp != :modified and born is some(birth) and changed.latest < birth.earliest
+      :in_future | :whole_second => false
+    }
   }
 
   var findings = List<Finding>()

@@ -41,6 +41,12 @@ test "a file that changed during the scan isn't judged" {
     .is_empty()
 }
 
+test "a write that was rounded up to FAT's grid, past the file's last change, is ordinary" {
+  even = night - night % (2 * second)
+  subject = file("a", even + 10 * millisecond, even + 2 * second, even + 20 * millisecond)
+  expect find(subject, clocks.estimate([subject])[1], at_second(9)).is_empty()
+}
+
 // What a disk stores for something that happened at `moment`.
 fn stored(moment: Instant, tick: Tick, grid: Grid, rounds_up: Bool) -> Instant {
   reading = moment - moment % tick.nanos

@@ -5,18 +5,32 @@ import ./times { Instant, Stamp }
 // Both ends are included.
 pub data Window { earliest: i128, latest: i128 } where earliest <= latest
 
-// A timestamp is behind the event by up to two ticks, and is then rounded down to its grid. Only
-// FAT's grid of two seconds may have been rounded up, which Windows does.
+// Whether such a clock could have left the timestamp `at` for something that happened at `moment`.
+// Its reading is behind by up to two ticks, and is then rounded down to its grid. Only FAT's grid
+// of two seconds may have been rounded up, which Windows does.
+pub spec fn could_record(grid: Grid, tick: Tick, moment: i128, at: Instant) -> Bool {
+  rounded_down = at <= moment < at + grid.nanos + 2 * tick.nanos
+  rounded_up = at - grid.nanos < moment <= at + 2 * tick.nanos
+  rounded_down or (grid == :two_seconds and rounded_up)
+}
+
+pub spec fn Window.holds(self, moment: i128) -> Bool { @earliest <= moment <= @latest }
+
 pub fn around(at: Instant, grid: Grid, tick: Tick) -> Window {
   claim result.earliest <= at <= result.latest
 
-  // The real moment is in the window, even if the disk's grid is finer than was estimated.
-  claim every moment: Instant, lag: Int, real: Grid {
-    if 0 <= lag <= 2 * tick.nanos
-        and real.nanos <= grid.nanos
-        and at <= moment - lag < at + real.nanos {
-      result.earliest <= moment <= result.latest
+  // The real moment is in the window, even if the disk's clock is finer than was estimated.
+  claim every moment: i128, real_grid: Grid, real_tick: Tick {
+    if real_grid.nanos <= grid.nanos
+        and real_tick.nanos <= tick.nanos
+        and could_record(real_grid, real_tick, moment, at) {
+      result.holds(moment)
     }
+  }
+
+  // Apart from its two ends, the window holds nothing else.
+  claim every moment: i128 {
+    if result.earliest < moment < result.latest { could_record(grid, tick, moment, at) }
   }
 
   Window {
