@@ -187,7 +187,7 @@ fn Gap.nanos(self) -> Int { Int(@to - @from) }
 // Whether a clock that keeps this tick without drifting, and once read `start`, could read `at`.
 spec fn is_on_beat(at: Instant, start: Instant, tick: Tick) -> Bool {
   opaque
-  (at - start).floor_mod(tick.nanos) == 0
+  (at - start) % tick.nanos == 0
 }
 
 spec fn is_ticking(readings: [Instant], tick: Tick, start: Instant, stray: Instant) -> Bool {
