@@ -43,29 +43,53 @@ fn print_clocks<E>(review: Review, print: fn(Str) fails E) {
 const long_silence = 60 * times.second
 
 fn print_timeline<E>(review: Review, print: fn(Str) fails E) {
+  // The steps that are printed are those of all of the review's events, each once and in order.
+  claim before print_step(_, number, step, _, _) {
+    last timeline.of returned arranged
+      and review.are_all_events(arranged.events)
+      and number == print_step.calls.size + 1
+      and arranged.split().get(number - 1) == some(step)
+  }
+
+  claim if succeeds {
+    last timeline.of returned arranged and print_step.calls.size == arranged.split().size
+  }
+
   print("")
   print("TIMELINE (UTC)")
+  arranged = timeline.of(review)
   var previous: times.Instant? = none
-  timeline.arrange(review.events()).each_step((number, step) => {
-    events = step.sorted_by(event => (event.at, event.file, Int(event.stamp)))
+  for index, step in arranged.split() {
+    previous = print_step(review, index + 1, step, previous, print)
+  }
+}
 
-    // A file's events that have the very same time and doubt share a row.
-    rows = events
-      .chunks_by(event => (event.at, event.file, event.doubt))
-      .map(row => describe_row(review, row))
+// `previous` is the last time in the step before. Returns the last in this one.
+fn print_step<E>(
+  review: Review,
+  number: Int,
+  step: [Event],
+  previous: times.Instant?,
+  print: fn(Str) fails E,
+) -> times.Instant {
+  events = step.sorted_by(event => (event.at, event.file, Int(event.stamp)))
 
-    since = previous.map(at => events[0].at - at)
-    if since is some(span) and span >= long_silence {
-      print("  ... no event survives from the next {times.show_span(span)} ...")
-    }
+  // A file's events that have the very same time and doubt share a row.
+  rows = events
+    .chunks_by(event => (event.at, event.file, event.doubt))
+    .map(row => describe_row(review, row))
 
-    var heading = "  Step {number}"
-    if since is some(span) { heading += ", {times.show_span(span)} later" }
-    if rows.size > 1 { heading += ": {describe_ties(events)}" }
-    print(heading)
-    for row in rows { print(row) }
-    previous = events[events.size - 1].at
-  })
+  since = previous.map(at => events[0].at - at)
+  if since is some(span) and span >= long_silence {
+    print("  ... no event survives from the next {times.show_span(span)} ...")
+  }
+
+  var heading = "  Step {number}"
+  if since is some(span) { heading += ", {times.show_span(span)} later" }
+  if rows.size > 1 { heading += ": {describe_ties(events)}" }
+  print(heading)
+  for row in rows { print(row) }
+  events[events.size - 1].at
 }
 
 fn describe_ties(step: [Event]) -> Text {

@@ -39,6 +39,69 @@ test "steps, ties and chains" {
     """
 }
 
+// One of a row's events, as a reader would take it from the report.
+data Shown { step: Int, time: Text, stamp: Text, name: Text, mark: Text }
+
+fn read_timeline(report: Str) -> List<Shown> {
+  var shown = List<Shown>(), step = 0
+  for line in report.lines() {
+    if line.starts_with("  Step ") {
+      step += 1
+      expect line.starts_with("  Step {step}")
+    } else if line.starts_with("    2027-") {
+      (name, mark) = line[60..].cut(' ')
+      for stamp in line[35..58].trim().split_text(", ") {
+        shown.push(Shown { step, time: line[4..33], stamp, name, mark: (mark else "").trim() })
+      }
+    }
+  }
+
+  shown
+}
+
+type Beat = Int where 0 <= it <= 9
+
+test "the printed timeline has each known time once, with its mark, and splits no tie" (
+  lives: List<(Beat?, Beat, Beat, Bool)>,
+) {
+  // No kernel has this tick, so times within 20 ms are tied: one beat apart, but not two.
+  var files = List<File>()
+  for index, (born, modified, changed, is_busy) in lives {
+    [birth, write, change] = [born else 0, modified, changed].map(beat => night + beat * 13_700_001)
+      else panic("three times")
+    var made = file("f{index}", born.map(_ => times.Instant(birth)), write, change)
+    if is_busy { made.disturbance = :vanished }
+    files.push(made)
+  }
+
+  shown = read_timeline(report_on(review_of(files)))
+  var placed = List<(Beat, Int)>()
+  for index, (born, modified, changed, is_busy) in lives {
+    is_born_late = born is some(birth) and birth > changed + 1
+    is_set = modified > changed + 1 or (born is some(birth) and birth > modified + 1)
+    for (stamp, known, is_altered) in [
+      ("born", born, is_born_late),
+      ("modified", some(modified), is_set),
+      ("changed", some(changed), is_born_late),
+    ] {
+      beat = known else continue
+      [row] = shown.filter(row => row.name == "f{index}" and row.stamp == stamp)
+        else panic("{stamp}:f{index} isn't shown just once")
+      expect row.time == times.show(night + beat * 13_700_001)
+      expect row.mark.cut(':').0
+        == if is_busy { "[changed during the scan]" } else if is_altered { "[altered" } else { "" }
+      placed.push((beat, row.step))
+    }
+  }
+
+  expect placed.size == shown.size
+  placed.sort()
+  for index in 1..placed.size {
+    ((last_beat, last_step), (beat, step)) = (placed[index - 1], placed[index])
+    expect step == if beat > last_beat + 1 { last_step + 1 } else { last_step }
+  }
+}
+
 test "two disks come with a warning" {
   review = review_of([file("a", night, night, night), file("b", night, night, night, device: 2)])
   expect report_on(review).contains("  On the disk of b\n")

@@ -2,10 +2,16 @@
 //
 // Being tied doesn't carry over: A may be tied with B and B with C, while A is clearly before C. A
 // step holds the whole of such a chain, since a break anywhere in it would separate a tied pair.
-import ./review { Event }
+import ./review { Event, Review }
 
 // `steps[i]` is the number of the step that `events[i]` is in, counting from 1.
-pub data Timeline { events: List<Event>, steps: List<Int> }
+pub type Timeline { pub readonly events: List<Event>, steps: List<Int> }
+  claim @steps.size == @events.size and never_go_back(@steps)
+  claim keeps_ties_together(@events, @steps) and breaks_wherever_it_can(@events, @steps)
+
+spec fn never_go_back(steps: [Int]) -> Bool {
+  every a in 0..steps.size, b in a..steps.size { steps[a] <= steps[b] }
+}
 
 // An event in an earlier step certainly came first, so no tie is ever split between two steps.
 spec fn keeps_ties_together(events: [Event], steps: [Int]) -> Bool {
@@ -23,10 +29,14 @@ spec fn breaks_wherever_it_can(events: [Event], steps: [Int]) -> Bool {
   }
 }
 
-pub fn arrange(take events: List<Event>) -> Timeline {
-  claim is_permutation(result.events, old events) and result.steps.size == result.events.size
-  claim keeps_ties_together(result.events, result.steps)
-  claim breaks_wherever_it_can(result.events, result.steps)
+pub fn of(review: Review) -> Timeline {
+  claim review.are_all_events(result.events)
+
+  arrange(review.events())
+}
+
+fn arrange(take events: List<Event>) -> Timeline {
+  claim is_permutation(result.events, old events)
 
   events.sort_by(event => event.window.earliest)
   steps = number_steps(events)
@@ -38,13 +48,14 @@ fn number_steps(events: [Event]) -> List<Int> {
     events[a].window.earliest <= events[b].window.earliest
   }
 
-  claim result.size == events.size
+  claim result.size == events.size and never_go_back(result)
   claim keeps_ties_together(events, result) and breaks_wherever_it_can(events, result)
 
   var steps = List<Int>(), step = 1, ends_last = 0
   for index, event in events {
     invariant steps.size == index and 0 <= ends_last < max(index, 1)
     invariant index == 0 or steps[index - 1] == step
+    invariant never_go_back(steps)
 
     // No window so far ends after this one, so whatever it precedes, they all do.
     invariant every a in 0..index { events[a].window.latest <= events[ends_last].window.latest }
@@ -57,14 +68,35 @@ fn number_steps(events: [Event]) -> List<Int> {
   steps
 }
 
-pub fn Timeline.each_step<E>(self, visit: fn(Int, [Event]) fails E) {
-  var start = 0
+// Returns the events of each step, in order.
+pub fn Timeline.split(self) -> List<[Event]> {
+  claim result.flat_map(step => step) == @events
+
+  // Everything in one step certainly came before everything in a later one.
+  claim every later in 0..result.size, earlier in 0..later {
+    every a in result[earlier], b in result[later] { a.window.latest < b.window.earliest }
+  }
+
+  var parts = List<[Event]>(), start = 0
   for index, step in @steps {
+    invariant start <= index and (index < @steps.size or start == index)
+    invariant parts.flat_map(part => part) == @events[..start]
+    invariant every part in parts, a in part, b in start..@events.size {
+      a.window.latest < @events[b].window.earliest
+    }
+
+    invariant every later in 0..parts.size, earlier in 0..later {
+      every a in parts[earlier], b in parts[later] { a.window.latest < b.window.earliest }
+    }
+
     if @steps.get(index + 1) != step {
-      visit(step, @events[start..index + 1])
+      prove every a in 0..=index, b in index + 1..@steps.size { @steps[a] < @steps[b] }
+      parts.push(@events[start..index + 1])
       start = index + 1
     }
   }
+
+  parts
 }
 
 // Whether every two of these events are tied. If not, their step is a chain.

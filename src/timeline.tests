@@ -6,14 +6,8 @@ fn event_in(earliest: Int, latest: Int) -> Event {
 
 // Returns where each step's windows begin.
 fn steps_of(spans: [(Int, Int)]) -> List<List<i128>> {
-  var steps = List<List<i128>>()
-  arrange(spans.map(((earliest, latest)) => event_in(earliest, latest)))
-    .each_step((number, events) => {
-      steps.push(events.map(event => event.window.earliest))
-      expect number == steps.size
-    })
-
-  steps
+  arranged = arrange(spans.map(((earliest, latest)) => event_in(earliest, latest)))
+  arranged.split().map(step => step.map(event => event.window.earliest))
 }
 
 test "windows that touch share a step" {
