@@ -20,6 +20,20 @@ test "a yes shows both times, the margin and any caution" {
     """
 }
 
+test "the headline answers the question the way round that it was asked" {
+  (first, second, expected) = each(
+    ("modified:out", "born:in", "No: the first event came after the second."),
+    ("born:in", "changed:in", "Tied: the two events are too close to separate."),
+    ("born:in", "born:./in", "No: they're the same event."),
+    (
+      "born:in",
+      "modified:copy",
+      "Can't tell: a time is in doubt. At face value, the first event came after the second.",
+    ),
+  )
+  expect answer_to(first, second).lines()[0] == expected
+}
+
 test "an unknown birth is shown as unknown" {
   expect answer_to("born:out", "born:in") == """
     Can't tell: a birth time is unknown.

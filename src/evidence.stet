@@ -58,6 +58,8 @@ pub fn birth_from(reported: Instant?) -> Birth {
 
 pub fn File.names(self) -> List<Name> { [@name] + @other_names }
 
+pub spec fn File.has_name(self, name: Str) -> Bool { @name == name or @other_names.has(name) }
+
 pub fn File.time(self, stamp: Stamp) -> Instant? {
   match stamp {
     :born => if @birth is :at(at) { at } else { none }

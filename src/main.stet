@@ -34,7 +34,17 @@ table exit_code(verdict: Verdict) -> u8 {
   :ordered(:tied) or :in_doubt(_) or :birth_unknown => 3
 }
 
+// Whether this is the review of the latest scan, which was of this folder.
+spec fn is_review_of(folder: Path, review: Review) -> Bool {
+  last scan.scan(scanned) returned found and scanned == folder and identical(review.found, found)
+}
+
 fn show(folder: Path) -> u8 {
+  claim before report.write(review, _) { is_review_of(folder, review) }
+  claim if succeeds {
+    last scan.scan returned found and result == if found.unread.is_empty() { 0 } else { 1 }
+  }
+
   review = Review(scan.scan(folder))
   io.with_stdout(add => report.write(review, line => add("{line}\n")))
   if review.found.unread.is_empty() { 0 } else { partly_read }
@@ -42,6 +52,28 @@ fn show(folder: Path) -> u8 {
 
 // The whole folder is scanned, since the clock is estimated from all of its times.
 fn before(folder: Path, first_typed: Str, second_typed: Str) -> u8 {
+  // The question that's asked is the one that was typed.
+  claim before questions.ask(review, first, second) {
+    is_review_of(folder, review)
+      and Subject.parse(first_typed) == some(first)
+      and Subject.parse(second_typed) == some(second)
+  }
+
+  // The answer that's printed is the one to that question, and so is the exit code.
+  claim before answers.describe(_, first, second, answer) {
+    last questions.ask(_, one, other) returned given
+      and (one, other, given) == (first, second, answer)
+  }
+
+  claim if succeeds and result != 2 {
+    last questions.ask returned answer
+      and result == match answer.verdict {
+        :ordered(:earlier) => 0
+        :ordered(:later) | :same_event => 1
+        else => 3
+      }
+  }
+
   (some(first), some(second)) = (Subject.parse(first_typed), Subject.parse(second_typed))
     else return complain(
       "an event is born:NAME, modified:NAME or changed:NAME, with a NAME inside the folder"
@@ -69,6 +101,13 @@ fn complain(message: Str) -> u8 {
 }
 
 fn main() -> u8 {
+  claim before before(folder, first, second) {
+    last cli.read<Command>(_, _, _, _, _) returned command
+      and command is :before(named, one, other)
+      and folder == named.path()
+      and (first, second) == (one, other)
+  }
+
   command = cli.read<Command>("timeline") catch e { return cli.report(e) }
   match command {
     :show(folder) => show(folder.path())

@@ -8,6 +8,13 @@ pub data Subject { stamp: Stamp, name: Name }
 
 // The name is from the top of the folder, so one that starts with a slash is a mistake.
 pub fn Subject.parse(typed: Str) -> Subject? {
+  // The kind of time is the one that was typed, and the name is the rest.
+  claim if result is some(subject) {
+    typed.cut(':') is (word, some(name))
+      and word == subject.stamp.name
+      and subject.name == names.tidy(name)
+  }
+
   (word, rest) = typed.cut(':')
   name = try rest
   if name.is_empty() or name.starts_with("/") { return none }
@@ -30,7 +37,51 @@ pub data Answer { first: Event?, second: Event?, verdict: Verdict, cautions: Lis
 
 pub data NotFound { name: Name }
 
+// The position of the file that has this name. A name that passed from one file to another during
+// the scan means the first.
+pub spec fn position_of(review: Review, name: Str) -> Size? {
+  review.found.files.find_where(file => file.has_name(name))
+}
+
+pub spec fn is_event_of(review: Review, subject: Subject, event: Event?) -> Bool {
+  position_of(review, subject.name) is some(index) and event == review.event(index, subject.stamp)
+}
+
+// Whether the named event could really have happened at `moment`.
+spec fn could_be_at(review: Review, subject: Subject, moment: i128) -> Bool {
+  position_of(review, subject.name) is some(index)
+    and review.could_be_at(review.found.files[index], subject.stamp, moment)
+}
+
+spec fn is_at_face_value(review: Review, subject: Subject) -> Bool {
+  position_of(review, subject.name) is some(index)
+    and review.is_at_face_value(review.found.files[index], subject.stamp)
+}
+
 pub fn ask(review: Review, first: Subject, second: Subject) -> Answer {
+  claim fails
+    == (position_of(review, first.name) is none or position_of(review, second.name) is none)
+
+  // It judges the two events that were named, in that order.
+  claim if succeeds {
+    is_event_of(review, first, result.first)
+      and is_event_of(review, second, result.second)
+      and result.verdict == judge(result.first, result.second)
+  }
+
+  // An order that's given is the order in which the two really happened.
+  claim every mine: i128, theirs: i128 {
+    if succeeds and could_be_at(review, first, mine) and could_be_at(review, second, theirs) {
+      (if result.verdict == :ordered(:earlier) { mine < theirs })
+        and if result.verdict == :ordered(:later) { mine > theirs }
+    }
+  }
+
+  // It never rests on an odd time, or on a file that changed during the scan.
+  claim if succeeds and result.verdict is :ordered(_) {
+    is_at_face_value(review, first) and is_at_face_value(review, second)
+  }
+
   one = review.event(locate(review, first.name), first.stamp)
   other = review.event(locate(review, second.name), second.stamp)
   Answer {
@@ -59,6 +110,8 @@ fn judge(first: Event?, second: Event?) -> Verdict {
   claim (result == :ordered(:earlier)) == is_certainly_before(first, second)
   claim (result == :ordered(:later)) == is_certainly_before(second, first)
   claim (result == :birth_unknown) == (first is none or second is none)
+  claim (result == :same_event)
+    == (first is some(a) and second is some(b) and (a.file, a.stamp) == (b.file, b.stamp))
 
   (some(a), some(b)) = (first, second) else return :birth_unknown
   if a.file == b.file and a.stamp == b.stamp { return :same_event }
