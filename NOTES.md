@@ -30,7 +30,8 @@
 - A file that changed during the scan is shown as it was first seen, and is never called altered.
   One that appeared after the first walk has an unknown birth time.
 - On a disk that stores whole seconds, a file that changed in the second that the scan began in is
-  marked as changed during the scan.
+  marked as changed during the scan. On a grid of 2 s, so is one whose change time is up to 2 s before
+  the scan or after it.
 - A minute or more without an event is pointed out on the timeline.
 - `before` answers no for two names of the same event, and a name that wasn't found is an error.
 - A name with unusual characters is quoted as bash would read it. A time outside the years 0 to 9999

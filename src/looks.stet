@@ -1,7 +1,8 @@
 // Combines two walks through the folder into one list of files, and marks those that changed.
-import ./clocks
+import ./clocks { Grid, Tick }
 import ./evidence { Disturbance, File, FileId, Period, Sighting }
 import ./times { Instant }
+import ./windows
 
 // Returns each file once, in the order that they were first seen.
 pub fn combine(
@@ -57,9 +58,26 @@ fn compare(file: File, again: read File?, period: Period) -> Disturbance? {
 }
 
 // A disk that stores whole seconds dates a change at the start of its second, which may be before
-// the scan. The scan has already waited out the clock's lag.
+// the scan, and FAT may round it up to after the scan. The scan has already waited out the clock's
+// lag.
 fn may_be_during(changed: Instant, period: Period) -> Bool {
-  changed + clocks.grid_of([changed]).nanos > period.started and changed <= period.ended
+  // No change between the first look and the end of the scan is missed, on any disk.
+  claim every moment: i128, grid: Grid, tick: Tick {
+    if period.started + 2 * tick.nanos <= moment <= period.ended
+        and changed % grid.nanos == 0
+        and windows.could_record(grid, tick, moment, changed) {
+      result
+    }
+  }
+
+  // A change that's over two seconds from the scan isn't taken for one.
+  claim if result {
+    period.started - 2 * times.second < changed <= period.ended + 2 * times.second
+  }
+
+  coarsest = clocks.grid_of([changed])
+  changed + coarsest.nanos > period.started
+    and windows.around(changed, coarsest, :assumed).earliest <= period.ended
 }
 
 fn add_names(edit file: File, later: File) {

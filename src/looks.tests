@@ -74,6 +74,14 @@ test "a change in the second that the scan began in may have been during it" {
   })
 }
 
+test "a change that was rounded up to after the scan may have been during it" {
+  even = night - night % (2 * times.second)
+  scan = Period { started: even + 1_000, ended: even + 500_000_000 }
+  expect may_be_during(even + 2 * times.second, scan)
+  expect not may_be_during(even + times.second, scan)
+  expect not may_be_during(even + 4 * times.second, scan)
+}
+
 fn marks(first: [Entry?; 3], second: [Entry?; 3]) -> List<Disturbance?> {
   combine(walk(first), walk(second), period).map(file => file.disturbance)
 }
