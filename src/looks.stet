@@ -1,8 +1,60 @@
 // Combines two walks through the folder into one list of files, and marks those that changed.
+part proofs/looks
+
 import ./clocks { Grid, Tick }
 import ./evidence { Disturbance, File, FileId, Period, Sighting }
+import ./names { Name }
 import ./times { Instant }
 import ./windows
+
+spec fn of_file(walk: [Sighting], id: FileId) -> [Sighting] {
+  walk.filter(sighting => sighting.status.id == id)
+}
+
+// Whether a walk came across this file under this name.
+pub spec fn saw(walk: [Sighting], id: FileId, name: Str) -> Bool {
+  any sighting in walk { sighting.status.id == id and sighting.name == name }
+}
+
+// Whether both walks found the file under the same names, and always as it's described, and its
+// change time isn't within the scan.
+pub spec fn held_still(file: File, first: [Sighting], second: [Sighting], period: Period) -> Bool {
+  (before, after) = (of_file(first, file.status.id), of_file(second, file.status.id))
+  before.map(sighting => sighting.name) == after.map(sighting => sighting.name)
+    and before.all(sighting => sighting.status == file.status)
+    and after.all(sighting => sighting.status == file.status)
+    and not may_be_during(file.status.changed, period)
+}
+
+// The file is as it was first seen, has just the names that it was seen under, and is marked unless
+// it held still.
+pub spec fn is_true_to(file: File, first: [Sighting], second: [Sighting], period: Period) -> Bool {
+  opaque
+  id = file.status.id
+  (of_file(first, id).first() else of_file(second, id).first()) is some(seen)
+    and (file.name, file.status, file.birth) == (seen.name, seen.status, seen.birth)
+    and (every name: Name {
+      file.has_name(name) == (saw(first, id, name) or saw(second, id, name))
+    })
+    and (file.disturbance is none) == held_still(file, first, second, period)
+}
+
+pub spec fn has_id(files: [File], id: FileId) -> Bool {
+  any file in files { file.status.id == id }
+}
+
+// Every file that either walk came across is in the list just once, and is true to what they saw.
+pub spec fn accounts_for(
+  files: [File],
+  first: [Sighting],
+  second: [Sighting],
+  period: Period,
+) -> Bool {
+  files.all_distinct(file => file.status.id)
+    and (every seen in first { has_id(files, seen.status.id) })
+    and (every seen in second { has_id(files, seen.status.id) })
+    and every file in files { is_true_to(file, first, second, period) }
+}
 
 // Returns each file once, in the order that they were first seen.
 pub fn combine(
@@ -10,24 +62,87 @@ pub fn combine(
   take second: List<Sighting>,
   period: Period,
 ) -> List<File> {
-  var before = gather(first), after = gather(second)
-  for id, edit file in before {
-    again = after.get(id)
-    file.disturbance = file.disturbance else compare(file, again, period)
-    if again is some(later) { add_names(edit file, later) }
+  claim accounts_for(result, old first, old second, period)
+
+  spec (one, two) = (first, second)
+  before = gather(first)
+  after = gather(second)
+
+  var files = List<File>()
+  for id, file in before {
+    invariant files.all_distinct(listed => listed.status.id)
+    invariant every listed in files { is_true_to(listed, one, two, period) }
+    invariant every key: FileId {
+      has_id(files, key) == (before.has(key) and not _rest.has(key))
+    }
+
+    confirmed = confirm(file, after.get(id), period)
+    proof confirmed_is_true(id, file, after.get(id), confirmed, one, two, period)
+    files.push(confirmed)
   }
 
   for id, file in after {
-    if not before.has(id) { before[id] = File { ..file, disturbance: :appeared } }
+    invariant files.all_distinct(listed => listed.status.id)
+    invariant every listed in files { is_true_to(listed, one, two, period) }
+    invariant every key: FileId {
+      has_id(files, key) == (before.has(key) or (after.has(key) and not _rest.has(key)))
+    }
+
+    if not before.has(id) {
+      proof appeared_is_true(id, file, one, two, period)
+      files.push(File { ..file, disturbance: :appeared })
+    }
   }
 
-  before.values()
+  prove every seen in one {
+    of_file(one, seen.status.id).has(seen) and before.has(seen.status.id)
+  }
+
+  prove every seen in two {
+    of_file(two, seen.status.id).has(seen) and after.has(seen.status.id)
+  }
+
+  files
+}
+
+// `again` is what the second walk found of the file.
+fn confirm(take file: File, again: read File?, period: Period) -> File {
+  claim is_confirmation(result, old file, again, period)
+
+  file.disturbance = file.disturbance else compare(file, again, period)
+  if again is some(later) { add_names(edit file, later) }
+  file
+}
+
+spec fn is_confirmation(confirmed: File, file: File, again: File?, period: Period) -> Bool {
+  (confirmed.name, confirmed.status, confirmed.birth) == (file.name, file.status, file.birth)
+    and (every name: Name {
+      confirmed.has_name(name)
+        == (file.has_name(name) or (again is some(later) and later.has_name(name)))
+    })
+    and (confirmed.disturbance is none)
+      == (file.disturbance is none and compare(file, again, period) is none)
+}
+
+// Whether this is the one file that these sightings make, or none if there aren't any.
+spec fn is_merger(merged: File?, seen: [Sighting]) -> Bool {
+  file = merged else return seen.is_empty()
+  seen.first() is some(head)
+    and (file.name, file.status, file.birth) == (head.name, head.status, head.birth)
+    and [file.name] + file.other_names == seen.map(sighting => sighting.name)
+    and (file.disturbance is none) == seen.all(sighting => sighting.status == file.status)
 }
 
 // Makes one file of the hard links that a walk came across. It may change between two of its names.
 fn gather(take sightings: List<Sighting>) -> Map<FileId, File> {
+  claim every id: FileId { is_merger(result.get(id), of_file(old sightings, id)) }
+
   var files = Map<FileId, File>()
-  for sighting in take sightings {
+  for done, sighting in take sightings {
+    invariant every id: FileId {
+      is_merger(files.get(id), of_file((old sightings)[..done], id))
+    }
+
     Sighting { name, status, birth } = take sighting
     if edit files.get(status.id) is some(file) {
       file.other_names.push(name)
@@ -81,6 +196,11 @@ fn may_be_during(changed: Instant, period: Period) -> Bool {
 }
 
 fn add_names(edit file: File, later: File) {
+  claim file == File { ..old file, other_names: file.other_names }
+  claim every name: Name {
+    file.has_name(name) == ((old file).has_name(name) or later.has_name(name))
+  }
+
   if later.name == file.name and later.other_names == file.other_names { return }
 
   var known = Set.of(file.other_names)

@@ -1,0 +1,57 @@
+// Lemmas about one file, for the proof of `combine`.
+part of looks
+
+proof fn merger_has_names(id: FileId, merged: File?, walk: [Sighting]) {
+  require is_merger(merged, of_file(walk, id))
+  claim if merged is some(file) { file.status.id == id }
+  claim every name: Name {
+    (merged is some(file) and file.has_name(name)) == saw(walk, id, name)
+  }
+
+  spec names = of_file(walk, id).map(sighting => sighting.name)
+  prove every name: Name { names.has(name) == saw(walk, id, name) }
+  if merged is some(file) {
+    prove every name: Name {
+      file.has_name(name) == ([file.name] + file.other_names).has(name)
+    }
+  }
+}
+
+proof fn confirmed_is_true(
+  id: FileId,
+  file: File,
+  again: File?,
+  confirmed: File,
+  first: [Sighting],
+  second: [Sighting],
+  period: Period,
+) {
+  require is_merger(file, of_file(first, id)) and is_merger(again, of_file(second, id))
+  require is_confirmation(confirmed, file, again, period)
+  claim confirmed.status.id == id and is_true_to(confirmed, first, second, period)
+
+  merger_has_names(id, file, first)
+  merger_has_names(id, again, second)
+  if again is some(later) {
+    (mine, theirs) = ([file.name] + file.other_names, [later.name] + later.other_names)
+    prove mine[1..] == file.other_names and theirs[1..] == later.other_names
+    prove (mine == theirs) == (file.name == later.name and file.other_names == later.other_names)
+  }
+
+  prove (confirmed.disturbance is none) == held_still(confirmed, first, second, period)
+}
+
+proof fn appeared_is_true(
+  id: FileId,
+  file: File,
+  first: [Sighting],
+  second: [Sighting],
+  period: Period,
+) {
+  require is_merger(none, of_file(first, id)) and is_merger(file, of_file(second, id))
+  claim file.status.id == id
+  claim is_true_to(File { ..file, disturbance: :appeared }, first, second, period)
+
+  merger_has_names(id, none, first)
+  merger_has_names(id, file, second)
+}
