@@ -23,6 +23,12 @@ pub type Birth = at(Instant) | not_recorded | unavailable
 // A name that the walk came across, and what was there.
 pub data Sighting { name: Name, status: Status, birth: Birth = :unavailable }
 
+pub spec fn differ_only_in_births(one: [Sighting], other: [Sighting]) -> Bool {
+  one.size == other.size and every index, seen in one {
+    (seen.name, seen.status) == (other[index].name, other[index].status)
+  }
+}
+
 // How a file is known to have changed during the scan.
 pub type Disturbance =
   | differs(Status)      // It was seen again, with this status.

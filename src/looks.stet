@@ -56,6 +56,27 @@ pub spec fn accounts_for(
     and every file in files { is_true_to(file, first, second, period) }
 }
 
+// Whatever this walk came across is listed under that name. A file that it missed, or saw with
+// another status or without one of its names, is marked, and so is one with a recent change time.
+pub spec fn hides_nothing(files: [File], walk: [Sighting], period: Period) -> Bool {
+  (every seen in walk {
+    any file in files {
+      file.status.id == seen.status.id and file.has_name(seen.name)
+    }
+  })
+    and every file in files {
+      file.disturbance is not none or is_as_seen(file, walk, period)
+    }
+}
+
+pub spec fn is_as_seen(file: File, walk: [Sighting], period: Period) -> Bool {
+  (every seen in walk {
+    if seen.status.id == file.status.id { seen.status == file.status }
+  })
+    and (every name: Name { file.has_name(name) == saw(walk, file.status.id, name) })
+    and not may_be_during(file.status.changed, period)
+}
+
 // Returns each file once, in the order that they were first seen.
 pub fn combine(
   take first: List<Sighting>,

@@ -20,6 +20,25 @@ data Look { sightings: List<Sighting>, unread: List<Unread> = [] }
 // Walks the folder twice, to notice what changes meanwhile. Fails if the folder itself can't be
 // read. Trouble further down is recorded in the evidence.
 pub fn scan(folder: Path) -> Evidence {
+  // Each file is listed once.
+  claim if succeeds {
+    result.files.all_distinct(file => file.status.id) and look.calls.size == 2
+  }
+
+  // It has every name that either walk found it under, and is marked if it didn't hold still.
+  claim if succeeds {
+    every look returned seen {
+      looks.hides_nothing(result.files, seen.sightings, result.period)
+    }
+  }
+
+  // Whatever either walk couldn't read is listed.
+  claim if succeeds {
+    every look returned seen {
+      every unread in seen.unread { result.unread.has(unread) }
+    }
+  }
+
   started = now()
   top = io.Folder.open_to_read(folder)
 
@@ -27,15 +46,16 @@ pub fn scan(folder: Path) -> Evidence {
   if tasks.sleep(longest_lag) is not :woke { fail io.error(folder, :canceled) }
 
   var first = look(top, wants_births: true)
+  spec walked = first.sightings
   stat_tool.fill_in_births(folder, edit first.sightings)
   var second = look(top, wants_births: false)
 
   period = Period { started, ended: now() }
-  Evidence {
-    files: looks.combine(take first.sightings, take second.sightings, period),
-    unread: Set.of(first.unread + second.unread).keys(),
-    period,
-  }
+  spec (one, two) = (first.sightings, second.sightings)
+  files = looks.combine(take first.sightings, take second.sightings, period)
+  proof looks.nothing_is_hidden(files, one, two, period)
+  proof looks.births_are_ignored(files, walked, one, period)
+  Evidence { files, unread: Set.of(first.unread + second.unread).keys(), period }
 }
 
 fn now() -> Instant { times.of_file_time(FileTime.of(Clock.now())) }

@@ -15,6 +15,8 @@ type Answers = Map<(FileId, Instant), Birth>
 
 // A birth time stays unavailable if `stat` is missing, or has no answer for that file.
 pub fn fill_in_births(folder: Path, edit sightings: [Sighting]) {
+  claim evidence.differ_only_in_births(old sightings, sightings)
+
   var answers = Answers(), batch = List<Path>(), bytes = 0
   for sighting in sightings {
     if sighting.birth is not :unavailable { continue }

@@ -1,4 +1,4 @@
-// Lemmas about one file, for the proof of `combine`.
+// Lemmas about `combine` and the list that it returns.
 part of looks
 
 proof fn merger_has_names(id: FileId, merged: File?, walk: [Sighting]) {
@@ -54,4 +54,55 @@ proof fn appeared_is_true(
 
   merger_has_names(id, none, first)
   merger_has_names(id, file, second)
+}
+
+proof fn unmarked_is_as_seen(file: File, first: [Sighting], second: [Sighting], period: Period) {
+  require is_true_to(file, first, second, period) and file.disturbance is none
+  claim is_as_seen(file, first, period) and is_as_seen(file, second, period)
+
+  id = file.status.id
+  prove held_still(file, first, second, period)
+  saw_is_named(first, id)
+  saw_is_named(second, id)
+}
+
+proof fn saw_is_named(walk: [Sighting], id: FileId) {
+  claim every name: Name {
+    saw(walk, id, name) == of_file(walk, id).map(seen => seen.name).has(name)
+  }
+}
+
+pub proof fn nothing_is_hidden(
+  files: [File],
+  first: [Sighting],
+  second: [Sighting],
+  period: Period,
+) {
+  require accounts_for(files, first, second, period)
+  claim hides_nothing(files, first, period) and hides_nothing(files, second, period)
+
+  prove every file in files {
+    if file.disturbance is none {
+      is_as_seen(file, first, period) and is_as_seen(file, second, period)
+    }
+  } by {
+    unmarked_is_as_seen(file, first, second, period)
+  }
+
+  prove every file in files, name: Name {
+    file.has_name(name) == (saw(first, file.status.id, name) or saw(second, file.status.id, name))
+  }
+}
+
+// Birth times play no part in that.
+pub proof fn births_are_ignored(
+  files: [File],
+  walk: [Sighting],
+  filled: [Sighting],
+  period: Period,
+) {
+  require evidence.differ_only_in_births(walk, filled) and hides_nothing(files, filled, period)
+  claim hides_nothing(files, walk, period)
+
+  prove every id: FileId, name: Name { saw(walk, id, name) == saw(filled, id, name) }
 }
