@@ -1,3 +1,4 @@
+import ./evidence { File }
 import ./samples { at_second, file, night, review_of }
 
 fn answer_to(first: Str, second: Str) -> Text {
@@ -5,6 +6,7 @@ fn answer_to(first: Str, second: Str) -> Text {
     file("in", night, night, night),
     file("out", none, at_second(5), at_second(9)),
     file("copy", at_second(3), at_second(-60), at_second(3)),
+    File { ..file("busy", night, night, night), disturbance: :names_differ },
   ])
   (some(one), some(other)) = (Subject.parse(first), Subject.parse(second)) else panic("a typo")
   describe(review, one, other, questions.ask(review, one, other)).join("\n")
@@ -49,4 +51,12 @@ test "an altered time comes with its evidence" {
   )
   expect shown.contains("copy  [altered: modified before it was born]\n")
   expect shown.contains("It was modified 1 min 3 s before it was born")
+}
+
+test "a file that changed during the scan comes with how it did" {
+  shown = answer_to("born:busy", "modified:out")
+  expect shown.starts_with("Can't tell: a time is in doubt.")
+  expect shown.contains(
+    "busy  [changed during the scan]\n    busy was found under different names by the second look\n"
+  )
 }

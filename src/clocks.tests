@@ -14,6 +14,10 @@ test "one fine time shows that the grid is fine" {
   expect grid_of([4 * second, night]) == :nanosecond
 }
 
+test "each tick is a second divided by its rate" {
+  expect Tick.all.map(tick => tick.nanos) == [64, 100, 250, 300, 1_000, 100].map(hz => second / hz)
+}
+
 test "each kernel's tick is found, though the clock drifts" {
   tick = each(Tick.hz_64, Tick.hz_100, Tick.hz_250, Tick.hz_300, Tick.hz_1000)
   drifting = tick.nanos + tick.nanos * each(-100, 0, 100) / 1_000_000

@@ -127,6 +127,35 @@ test "an altered time is marked, with its evidence and explanations" {
     """)
 }
 
+test "every kind of oddity is shown with the file's three times, and what's wrong with them" {
+  whole = night - night % times.second
+  (subject, heading, reason) = each(
+    (
+      file("a", night, at_second(7), at_second(2)),
+      "ALTERED: MODIFIED AFTER ITS LAST RECORDED CHANGE",
+      "It was changed 5 s before it was modified",
+    ),
+    (
+      file("a", at_second(9), at_second(1), at_second(2)),
+      "ALTERED: CHANGED BEFORE IT WAS BORN",
+      "It was changed 7 s before it was born",
+    ),
+    (
+      file("a", at_second(-9), whole, night),
+      "DOUBTFUL: MODIFIED ON AN EXACT SECOND",
+      "The modification time has no fraction",
+    ),
+  )
+  expect report_on(review_of([subject])).contains("""
+    {heading}
+      a
+        born      {times.show(subject.time(:born) else panic("each has a birth time"))}
+        modified  {times.show(subject.status.modified)}
+        changed   {times.show(subject.status.changed)}
+        {reason}
+    """)
+}
+
 test "a doubtful time isn't called altered" {
   ahead = at_second(90_000)
   shown = report_on(review_of([file("remote.log", none, ahead, ahead)]))

@@ -1,5 +1,6 @@
 import exec { Exec, FakeExec, FakeStreams, Script, Scripts }
 import net { Net }
+import sim
 import system { Disk, FakeDisk, Fs }
 import unix { FakeProcess, Process, FileControl, FileIdentity, FileInfo }
 
@@ -26,6 +27,18 @@ test "times keep their nanoseconds" {
   set = FileTime.from_seconds(1_700_000_000, 123_456_789)
   file_details.set_times("job/in.csv", set, set)
   expect scan("job").files[1].status.modified == 1_700_000_000_123_456_789
+}
+
+test "a file's status is the system's" {
+  io.save("job/in.csv", "abc")
+  file_details.make_hard_link("job/in.csv", "elsewhere/input")
+  long_ago = FileTime.from_seconds(5, 0)
+  file_details.set_times("job/in.csv", long_ago, long_ago)
+  changed = file_details.metadata_of(io.open("job/in.csv")).changed
+  status = scan("job").files[1].status
+  expect (status.kind, status.size, status.links) == (:file, 3, 2)
+  expect (status.modified, status.changed) == (5_000_000_000, times.of_file_time(changed))
+  expect status.changed > status.modified
 }
 
 test "a link is an entry of its own, and isn't followed" {
@@ -65,6 +78,18 @@ test "a birth time is the system's, or else unknown" {
     == [:at(5), :not_recorded, :not_recorded, :unavailable]
 }
 
+test "a file that has taken another's name doesn't lend it a birth time" {
+  examined = file_details.metadata_of(io.open("elsewhere/secret"))
+  var births = List<Birth>()
+  file_trees.walk_in(io.Folder.open_to_read("job/logs"), entry => {
+    if entry.event is :found(_) { births.push(birth_by_opening(entry, examined)) }
+    :enter
+  })
+
+  expect births == [:unavailable]
+  expect FileInfo.id_of never called
+}
+
 test "a pipe is never opened" {
   _ = scan("job")
   opens_without_pipe = Disk.open.calls.size
@@ -97,4 +122,28 @@ test "files that another program changes during the scan are marked, and no othe
 test "the first look begins only once the clock's lag has passed" {
   period = scan("job").period
   expect period.ended - period.started >= 2 * 15_625_000
+}
+
+test "a write during that pause is already there for the first look" {
+  sim.set_max_delay(0ms)
+  _ = tasks.sleep(1m)
+  var found: Evidence? = none
+  _ = tasks.all(
+    () => found = scan("job"),
+    () => {
+      _ = tasks.sleep(31ms)
+      io.append_lines("job/in.csv", "more\n")
+    },
+  )
+
+  files = found?.files else panic("the scan has ended")
+  expect (files[1].status.size, files[1].disturbance) == (5, some(:changed_after_start))
+}
+
+test "the period is from the start of the scan to its end, however long that is" {
+  Exec.register_once("stat", Script { steps: [:sleep(2s)] })
+  started = now()
+  period = scan("job").period
+  expect period == Period { started, ended: now() }
+  expect period.ended - started > 2_000_000_000
 }
