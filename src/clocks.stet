@@ -133,9 +133,6 @@ fn disk_tick(files: [File], device: Int, on_disk: [Int]) -> Tick {
   claim is_no_finer_tick(result, files, device)
 
   readings = times_of(files, device, on_disk, :born) + times_of(files, device, on_disk, :changed)
-  prove every at in readings {
-    is_found(files, device, :born, at) or is_found(files, device, :changed, at)
-  }
 
   prove every real: Tick, start: Instant, stray: Instant {
     if ticks_by(files, device, real, start, stray) { is_ticking(readings, real, start, stray) }
@@ -211,11 +208,6 @@ fn tick_of(take readings: List<Instant>) -> Tick {
   grid = grid_of(readings)
   for longest in longest_gaps {
     gaps = gaps_between(readings, longest)
-    prove every real: Tick, start: Instant, stray: Instant {
-      if is_ticking(readings, real, start, stray) {
-        every gap in gaps { is_explained(gap, real, start, stray) }
-      }
-    }
 
     for tick in Tick.all {
       if tick != :assumed and tick.nanos > grid.nanos and shows_in(gaps, tick) { return tick }

@@ -138,8 +138,6 @@ pub fn Review.events(self) -> List<Event> {
 
   var events = List<Event>()
   for index in 0..@found.files.size {
-    invariant @are_events_before(events, index, 0)
-
     for done, stamp in Stamp.all {
       invariant @are_events_before(events, index, done)
 

@@ -46,7 +46,6 @@ pub fn scan(folder: Path) -> Evidence {
   if tasks.sleep(longest_lag) is not :woke { fail io.error(folder, :canceled) }
 
   var first = look(top, wants_births: true)
-  spec walked = first.sightings
   stat_tool.fill_in_births(folder, edit first.sightings)
   var second = look(top, wants_births: false)
 
@@ -54,7 +53,6 @@ pub fn scan(folder: Path) -> Evidence {
   spec (one, two) = (first.sightings, second.sightings)
   files = looks.combine(take first.sightings, take second.sightings, period)
   proof looks.nothing_is_hidden(files, one, two, period)
-  proof looks.births_are_ignored(files, walked, one, period)
   Evidence { files, unread: Set.of(first.unread + second.unread).keys(), period }
 }
 

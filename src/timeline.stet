@@ -55,7 +55,6 @@ fn number_steps(events: [Event]) -> List<Int> {
   for index, event in events {
     invariant steps.size == index and 0 <= ends_last < max(index, 1)
     invariant index == 0 or steps[index - 1] == step
-    invariant never_go_back(steps)
 
     // No window so far ends after this one, so whatever it precedes, they all do.
     invariant every a in 0..index { events[a].window.latest <= events[ends_last].window.latest }
@@ -85,12 +84,7 @@ pub fn Timeline.split(self) -> List<[Event]> {
       a.window.latest < @events[b].window.earliest
     }
 
-    invariant every later in 0..parts.size, earlier in 0..later {
-      every a in parts[earlier], b in parts[later] { a.window.latest < b.window.earliest }
-    }
-
     if @steps.get(index + 1) != step {
-      prove every a in 0..=index, b in index + 1..@steps.size { @steps[a] < @steps[b] }
       parts.push(@events[start..index + 1])
       start = index + 1
     }

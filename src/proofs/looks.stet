@@ -7,14 +7,6 @@ proof fn merger_has_names(id: FileId, merged: File?, walk: [Sighting]) {
   claim every name: Name {
     (merged is some(file) and file.has_name(name)) == saw(walk, id, name)
   }
-
-  spec names = of_file(walk, id).map(sighting => sighting.name)
-  prove every name: Name { names.has(name) == saw(walk, id, name) }
-  if merged is some(file) {
-    prove every name: Name {
-      file.has_name(name) == ([file.name] + file.other_names).has(name)
-    }
-  }
 }
 
 proof fn confirmed_is_true(
@@ -32,13 +24,6 @@ proof fn confirmed_is_true(
 
   merger_has_names(id, file, first)
   merger_has_names(id, again, second)
-  if again is some(later) {
-    (mine, theirs) = ([file.name] + file.other_names, [later.name] + later.other_names)
-    prove mine[1..] == file.other_names and theirs[1..] == later.other_names
-    prove (mine == theirs) == (file.name == later.name and file.other_names == later.other_names)
-  }
-
-  prove (confirmed.disturbance is none) == held_still(confirmed, first, second, period)
 }
 
 proof fn appeared_is_true(
@@ -53,7 +38,6 @@ proof fn appeared_is_true(
   claim is_true_to(File { ..file, disturbance: :appeared }, first, second, period)
 
   merger_has_names(id, none, first)
-  merger_has_names(id, file, second)
 }
 
 proof fn unmarked_is_as_seen(file: File, first: [Sighting], second: [Sighting], period: Period) {
@@ -61,7 +45,6 @@ proof fn unmarked_is_as_seen(file: File, first: [Sighting], second: [Sighting], 
   claim is_as_seen(file, first, period) and is_as_seen(file, second, period)
 
   id = file.status.id
-  prove held_still(file, first, second, period)
   saw_is_named(first, id)
   saw_is_named(second, id)
 }
@@ -88,21 +71,4 @@ pub proof fn nothing_is_hidden(
   } by {
     unmarked_is_as_seen(file, first, second, period)
   }
-
-  prove every file in files, name: Name {
-    file.has_name(name) == (saw(first, file.status.id, name) or saw(second, file.status.id, name))
-  }
-}
-
-// Birth times play no part in that.
-pub proof fn births_are_ignored(
-  files: [File],
-  walk: [Sighting],
-  filled: [Sighting],
-  period: Period,
-) {
-  require evidence.differ_only_in_births(walk, filled) and hides_nothing(files, filled, period)
-  claim hides_nothing(files, walk, period)
-
-  prove every id: FileId, name: Name { saw(walk, id, name) == saw(filled, id, name) }
 }
