@@ -32,6 +32,9 @@ pub fn scan(folder: Path) -> Evidence {
     }
   }
 
+  // Nothing is added or marked once the walks have been combined.
+  claim if succeeds { last looks.combine returned files and files == result.files }
+
   // Whatever either walk couldn't read is listed.
   claim if succeeds {
     every look returned seen {

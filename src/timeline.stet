@@ -76,9 +76,15 @@ pub fn Timeline.split(self) -> List<[Event]> {
     every a in result[earlier], b in result[later] { a.window.latest < b.window.earliest }
   }
 
+  // No two steps are run together.
+  claim result.size == if @steps.is_empty() { 0 } else { @steps[@steps.size - 1] - @steps[0] + 1 }
+
   var parts = List<[Event]>(), start = 0
   for index, step in @steps {
     invariant start <= index and (index < @steps.size or start == index)
+    invariant index == 0
+      or parts.size == (@steps.get(index) else (@steps[index - 1] + 1)) - @steps[0]
+    invariant index > 0 or parts.is_empty()
     invariant parts.flat_map(part => part) == @events[..start]
     invariant every part in parts, a in part, b in start..@events.size {
       a.window.latest < @events[b].window.earliest
