@@ -1,6 +1,10 @@
 # Notes
 
 ## Open questions
+- **Should the margins trust the estimated tick at all?** SPEC.md asks for an estimate, so they do.
+  But on a kernel that mixes fine and coarse readings, no set of times rules out a coarser tick for
+  certain, and rules 2 and 3 rest on it. Never going below 10 ms would be certain on Linux, at the
+  price of tying all times within 20 ms, where a 4 ms tick now ties those within 8 ms.
 - **Are access times "under review"?** SPEC.md names modification, change and birth times, so they
   aren't collected. Listing a folder may update that folder's access time, as `ls` would.
 - **Is a forged time that fits between birth and last change "altered"?** No: a write and a later
