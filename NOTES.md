@@ -26,7 +26,8 @@
 - FOLDER itself may be a symbolic link, since the reviewer named it. Other disks that are mounted
   inside it are walked, and each has its own clock estimate.
 - If no tick shows in the birth and change times, 10 ms is assumed, so times within 20 ms are tied.
-  A finer tick is believed only if half of the gaps, and at least four, fit it to within nanoseconds.
+  A finer tick is believed only if half of the gaps, and at least four, fit it to within
+  nanoseconds.
 - A time on a grid of 2 s may also have been rounded up, as Windows does on FAT.
 - Events on different disks are ordered as if their clocks agreed, with a caution that says so.
 - A birth time of exactly zero counts as unknown.
@@ -34,8 +35,8 @@
 - A file that changed during the scan is shown as it was first seen, and is never called altered.
   One that appeared after the first walk has an unknown birth time.
 - On a disk that stores whole seconds, a file that changed in the second that the scan began in is
-  marked as changed during the scan. On a grid of 2 s, so is one whose change time is up to 2 s before
-  the scan or after it.
+  marked as changed during the scan. On a grid of 2 s, so is one whose change time is up to 2 s
+  before the scan or after it.
 - A minute or more without an event is pointed out on the timeline.
 - `before` answers no for two names of the same event, and a name that wasn't found is an error.
 - A name with unusual characters is quoted as bash would read it. A time outside the years 0 to 9999
