@@ -1,0 +1,33 @@
+#!/usr/bin/env python3
+"""Checks that looking doesn't disturb a program that holds a lease, as Samba and nfsd do."""
+import fcntl
+import os
+import signal
+import subprocess
+
+PROGRAM = os.environ["PROGRAM"]
+
+os.mkdir("job")
+held = os.open("job/held", os.O_CREAT | os.O_RDWR)
+
+
+def give_up_lease(*_):
+    """Any open of the file makes the holder write what it has cached."""
+    os.write(held, b"cached")
+    fcntl.fcntl(held, fcntl.F_SETLEASE, fcntl.F_UNLCK)
+
+
+def stat(format):
+    return subprocess.check_output(["stat", f"--format={format}", "job/held"], text=True).strip()
+
+
+signal.signal(signal.SIGIO, give_up_lease)
+fcntl.fcntl(held, fcntl.F_SETLEASE, fcntl.F_WRLCK)
+
+before = stat("%.9W %.9Y %.9Z")
+shown = subprocess.run([PROGRAM, "show", "job"], capture_output=True, text=True, timeout=60)
+assert shown.returncode == 0, shown
+assert stat("%.9W %.9Y %.9Z") == before, "looking changed the file's times"
+assert fcntl.fcntl(held, fcntl.F_GETLEASE) == fcntl.F_WRLCK, "looking broke the lease"
+if stat("%W") != "0":
+    assert "unknown birth time" not in shown.stdout, shown.stdout
