@@ -6,7 +6,10 @@ import unix { FakeProcess, Process, FileControl, FileIdentity, FileInfo }
 
 fn job_disk() -> FakeDisk {
   var disk = FakeDisk.new()
-  for path in ["job/in.csv", "job/logs/run.log", "elsewhere/secret"] { disk.files[path] = [] }
+  for path in ["job/in.csv", "job/logs/run.log", "elsewhere/secret", "/proc/locks"] {
+    disk.files[path] = []
+  }
+
   disk
 }
 
@@ -97,6 +100,43 @@ test "a pipe is never opened" {
   opens_before = Disk.open.calls.size
   expect names_in(scan("job")).has("pipe")
   expect Disk.open.calls.size - opens_before == opens_without_pipe
+}
+
+fn was_opened(name: Str) -> Bool {
+  Disk.open.calls.any(call => call.args.at is :below(_, path) and path == name.bytes)
+}
+
+// What another program holds on a file, and how /proc/locks shows that.
+table Hold       | is_lease: Bool | line: Str {
+  lease          | true           | "LEASE  ACTIVE    WRITE"
+  breaking_lease | true           | "LEASE  BREAKING  READ"
+  delegation     | true           | "DELEG  ACTIVE    WRITE"
+  record_lock    | false          | "POSIX  ADVISORY  WRITE"
+  file_lock      | false          | "FLOCK  ADVISORY  WRITE"
+}
+
+test "a file is opened just if nobody has a lease on it" (holds: [List<Hold>; 3]) {
+  var locks = ""
+  for index, on_file in holds {
+    io.save("elsewhere/{index}", "")
+    file_details.make_hard_link("elsewhere/{index}", "job/held{index}")
+    inode = file_details.metadata_of(io.open("elsewhere/{index}")).inode
+    for hold in on_file {
+      locks.add("{index + 1}: {hold.line} 77 fe:00:{inode} 0 EOF\n")
+    }
+  }
+
+  Fs.files["/proc/locks"] = locks.into_bytes()
+  _ = scan("job")
+  for index, on_file in holds {
+    expect was_opened("held{index}") == not on_file.any(hold => hold.is_lease)
+  }
+}
+
+test "no file is opened if the leases can't be listed" {
+  Fs.denied = ["/proc/locks"]
+  expect scan("job").unread.is_empty()
+  expect not was_opened("in.csv")
 }
 
 test "files that another program changes during the scan are marked, and no others" {
