@@ -1,6 +1,10 @@
 # Notes
 
 ## Open questions
+- **Should regular files be opened at all?** It's the only way to get a birth time without GNU
+  `stat`. Leased files are left alone, but rule 1 can still break for a lease that /proc/locks
+  doesn't show (README.md). Using only `stat` would close that, and lose the birth times of busy
+  files, of very deep ones, and of every file where GNU `stat` is missing.
 - **Should the margins trust the estimated tick at all?** SPEC.md asks for an estimate, so they do.
   But on a kernel that mixes fine and coarse readings, no set of times rules out a coarser tick for
   certain, and rules 2 and 3 rest on it. Never going below 10 ms would be certain on Linux, at the

@@ -7,6 +7,7 @@ import tasks
 import unix { FileInfo, Metadata }
 import ./clocks { Tick }
 import ./evidence { Birth, Evidence, FileId, Period, Sighting, Status, Unread }
+import ./leases { Leases }
 import ./looks
 import ./names { Name }
 import ./stat_tool
@@ -65,11 +66,12 @@ fn look(top: io.Folder, wants_births: Bool) -> Look {
   status = status_of(file_details.metadata_of(top))
   birth: Birth = if wants_births { birth_of(top.handle) } else { :unavailable }
   var seen = Look { sightings: [Sighting { name: names.top, status, birth }] }
+  leased = leases.current()
 
   file_trees.walk_in(top, entry => {
     name = names.of_path(entry.relative_path)
     match entry.event {
-      :found(_) => _ = seen.sightings.push(examine(entry, name, wants_births)) catch e {
+      :found(_) => _ = seen.sightings.push(examine(entry, name, wants_births, leased)) catch e {
         seen.unread.push(Unread { name, reason: e.reason })
       }
       :failed(reason) => seen.unread.push(Unread { name, reason })
@@ -82,16 +84,18 @@ fn look(top: io.Folder, wants_births: Bool) -> Look {
   seen
 }
 
-fn examine(entry: file_trees.WalkEntry, name: Name, wants_birth: Bool) -> Sighting {
+fn examine(entry: file_trees.WalkEntry, name: Name, wants_birth: Bool, leased: Leases) -> Sighting {
   metadata = file_trees.metadata_of(entry) else fail file_trees.error_at(entry, :missing)
-  birth: Birth = if wants_birth { birth_by_opening(entry, metadata) } else { :unavailable }
+  birth: Birth = if wants_birth { birth_by_opening(entry, metadata, leased) } else { :unavailable }
   Sighting { name, status: status_of(metadata), birth }
 }
 
-// The system gives a birth time only for an open file. Opening a regular file or a folder changes
-// none of its times. But opening a pipe would wake a waiting writer, and a device may do anything.
-fn birth_by_opening(entry: file_trees.WalkEntry, metadata: Metadata) -> Birth {
+// The system gives a birth time only for an open file. Opening a folder is harmless, and so is
+// opening a regular file that isn't leased. But opening a pipe would wake a waiting writer, and a
+// device may do anything.
+fn birth_by_opening(entry: file_trees.WalkEntry, metadata: Metadata, leased: Leases) -> Birth {
   if metadata.kind is not :file | :folder { return :unavailable }
+  if metadata.kind == :file and leased.may_cover(metadata.inode) { return :unavailable }
 
   {
     opened = file_trees.open_entry(entry) else return :unavailable

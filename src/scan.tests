@@ -85,7 +85,10 @@ test "a file that has taken another's name doesn't lend it a birth time" {
   examined = file_details.metadata_of(io.open("elsewhere/secret"))
   var births = List<Birth>()
   file_trees.walk_in(io.Folder.open_to_read("job/logs"), entry => {
-    if entry.event is :found(_) { births.push(birth_by_opening(entry, examined)) }
+    if entry.event is :found(_) {
+      births.push(birth_by_opening(entry, examined, leases.current()))
+    }
+
     :enter
   })
 

@@ -1,5 +1,5 @@
 // Asks the `stat` program for the birth times of files that this one can't open: symbolic links,
-// pipes, sockets, devices and anything that the reviewer may not read.
+// pipes, sockets, devices, leased files and anything that the reviewer may not read.
 import exec
 import ./evidence { Birth, FileId, Sighting }
 import ./names
