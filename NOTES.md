@@ -37,7 +37,7 @@
 - A birth time of exactly zero counts as unknown.
 - When a modification time contradicts another, it's the modification time that's marked.
 - A file that changed during the scan is shown as it was first seen, and is never called altered.
-  One that appeared after the first walk has an unknown birth time.
+  Its other names aren't called hard links, since it may have been renamed.
 - On a disk that stores whole seconds, a file that changed in the second that the scan began in is
   marked as changed during the scan. On a grid of 2 s, so is one whose change time is up to 2 s
   before the scan or after it.

@@ -1,4 +1,5 @@
 // Words the answer to a reviewer's question, with the evidence for it.
+import ./evidence { File }
 import ./names
 import ./questions { Answer, Caution, Order, Subject, Verdict }
 import ./report
@@ -43,10 +44,16 @@ fn describe_event(review: Review, subject: Subject, known: Event?) -> List<Text>
   file = review.found.files[event.file]
   evidence: List<Text> = match doubt {
     :odd(oddity) => report.evidence_for(oddity, file, review)
-    :disturbed => [report.disturbance(file) else panic("a disturbed file says how")]
+    :disturbed => describe_disturbance(file)
   }
 
   ["{row}  [{report.describe_doubt(doubt)}]"] + evidence.map(line => "    {line}")
+}
+
+// The time that's shown is the one first seen, which may have been under another name.
+fn describe_disturbance(file: File) -> List<Text> {
+  how = report.disturbance(file) else panic("a disturbed file says how")
+  if report.other_names(file) is some(others) { [how, others] } else { [how] }
 }
 
 fn describe_distance(first: Event, second: Event) -> Text {

@@ -7,6 +7,7 @@ fn answer_to(first: Str, second: Str) -> Text {
     file("out", none, at_second(5), at_second(9)),
     file("copy", at_second(3), at_second(-60), at_second(3)),
     File { ..file("busy", night, night, night), disturbance: :names_differ },
+    File { ..file("old", none, night, night), other_names: ["new"], disturbance: :names_differ },
   ])
   (some(one), some(other)) = (Subject.parse(first), Subject.parse(second)) else panic("a typo")
   describe(review, one, other, questions.ask(review, one, other)).join("\n")
@@ -58,5 +59,11 @@ test "a file that changed during the scan comes with how it did" {
   expect shown.starts_with("Can't tell: a time is in doubt.")
   expect shown.contains(
     "busy  [changed during the scan]\n    busy was found under different names by the second look\n"
+  )
+}
+
+test "a time that was seen under another name says so" {
+  expect answer_to("modified:new", "born:in").contains(
+    "    old was also seen as new: a hard link, a rename, or a new file that got its inode\n"
   )
 }

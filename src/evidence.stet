@@ -3,8 +3,9 @@ import system { FileKind, FsError }
 import ./names { Name }
 import ./times { Instant, Stamp }
 
-// Hard links to one file have the same id.
-pub data FileId { device: Int, inode: Int }
+// Hard links to one file have the same id. `generation` counts the other files that the scan found
+// with this inode number before it.
+pub data FileId { device: Int, inode: Int, generation: Int = 0 }
 
 // What the system said about a file at one moment.
 pub data Status {
@@ -27,6 +28,12 @@ pub spec fn differ_only_in_births(one: [Sighting], other: [Sighting]) -> Bool {
   one.size == other.size and every index, seen in one {
     (seen.name, seen.status) == (other[index].name, other[index].status)
   }
+}
+
+// A file keeps its kind and its birth time for life.
+pub spec fn could_be_one_file(one: Sighting, other: Sighting) -> Bool {
+  one.status.kind == other.status.kind
+    and if one.birth is :at(_) and other.birth is :at(_) { one.birth == other.birth }
 }
 
 // How a file is known to have changed during the scan.

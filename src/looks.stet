@@ -83,6 +83,11 @@ pub fn combine(
   take second: List<Sighting>,
   period: Period,
 ) -> List<File> {
+  // Two files that are known to differ are never taken for one.
+  proved require every one in first + second, other in first + second {
+    if one.status.id == other.status.id { evidence.could_be_one_file(one, other) }
+  }
+
   claim accounts_for(result, old first, old second, period)
 
   spec (one, two) = (first, second)

@@ -20,7 +20,7 @@ pub fn write<E>(review: Review, print: fn(Str) fails E) {
   )
   print_section(
     "FILES WITH SEVERAL NAMES",
-    review.found.files.filter_map(file => hard_links(file)),
+    review.found.files.filter_map(file => other_names(file)),
     print,
   )
   print_section("GAPS IN THE EVIDENCE", describe_gaps(review), print)
@@ -243,9 +243,13 @@ fn unknown_birth(file: File) -> Text? {
   }
 }
 
-fn hard_links(file: File) -> Text? {
+// The names of a file that didn't hold still needn't be hard links.
+pub fn other_names(file: File) -> Text? {
   if file.other_names.is_empty() { return none }
-  "{label(file)} is also {file.other_names.map(name => names.show(name)).join(", ")}"
+
+  others = file.other_names.map(name => names.show(name)).join(", ")
+  if file.disturbance is none { return "{label(file)} is also {others}" }
+  "{label(file)} was also seen as {others}: a hard link, a rename, or a new file that got its inode"
 }
 
 table suffix(kind: system.FileKind) -> Str {

@@ -7,6 +7,7 @@ import tasks
 import unix { FileInfo, Metadata }
 import ./clocks { Tick }
 import ./evidence { Birth, Evidence, FileId, Period, Sighting, Status, Unread }
+import ./inodes { Register }
 import ./leases { Leases }
 import ./looks
 import ./names { Name }
@@ -49,9 +50,9 @@ pub fn scan(folder: Path) -> Evidence {
   // Timestamps lag. Without this pause, a change during the first look could be dated before it.
   if tasks.sleep(longest_lag) is not :woke { fail io.error(folder, :canceled) }
 
-  var first = look(top, wants_births: true)
-  stat_tool.fill_in_births(folder, edit first.sightings)
-  var second = look(top, wants_births: false)
+  var register = Register()
+  var first = look(folder, top, edit register)
+  var second = look(folder, top, edit register)
 
   period = Period { started, ended: now() }
   spec (one, two) = (first.sightings, second.sightings)
@@ -62,16 +63,23 @@ pub fn scan(folder: Path) -> Evidence {
 
 fn now() -> Instant { times.of_file_time(FileTime.of(Clock.now())) }
 
-fn look(top: io.Folder, wants_births: Bool) -> Look {
+// `top` is the open `folder`.
+fn look(folder: Path, top: io.Folder, edit register: Register) -> Look {
+  claim if succeeds {
+    (every seen in result.sightings { register.has(seen) }) and every seen: Sighting {
+      if (old register).has(seen) { register.has(seen) }
+    }
+  }
+
   status = status_of(file_details.metadata_of(top))
-  birth: Birth = if wants_births { birth_of(top.handle) } else { :unavailable }
+  birth = register.known_birth(status) else birth_of(top.handle)
   var seen = Look { sightings: [Sighting { name: names.top, status, birth }] }
   leased = leases.current()
 
   file_trees.walk_in(top, entry => {
     name = names.of_path(entry.relative_path)
     match entry.event {
-      :found(_) => _ = seen.sightings.push(examine(entry, name, wants_births, leased)) catch e {
+      :found(_) => _ = seen.sightings.push(examine(entry, name, register, leased)) catch e {
         seen.unread.push(Unread { name, reason: e.reason })
       }
       :failed(reason) => seen.unread.push(Unread { name, reason })
@@ -81,13 +89,21 @@ fn look(top: io.Folder, wants_births: Bool) -> Look {
     :enter
   })
 
+  stat_tool.fill_in_births(folder, edit seen.sightings)
+  register.identify(edit seen.sightings)
   seen
 }
 
-fn examine(entry: file_trees.WalkEntry, name: Name, wants_birth: Bool, leased: Leases) -> Sighting {
+fn examine(
+  entry: file_trees.WalkEntry,
+  name: Name,
+  register: Register,
+  leased: Leases,
+) -> Sighting {
   metadata = file_trees.metadata_of(entry) else fail file_trees.error_at(entry, :missing)
-  birth: Birth = if wants_birth { birth_by_opening(entry, metadata, leased) } else { :unavailable }
-  Sighting { name, status: status_of(metadata), birth }
+  status = status_of(metadata)
+  birth = register.known_birth(status) else birth_by_opening(entry, metadata, leased)
+  Sighting { name, status, birth }
 }
 
 // The system gives a birth time only for an open file. Opening a folder is harmless, and so is

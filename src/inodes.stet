@@ -1,0 +1,57 @@
+// Tells apart files that had the same inode number during a scan. A disk may give a removed file's
+// number to the very next one, as ext4 does.
+import system { FileKind }
+import ./evidence { Birth, FileId, Sighting, Status }
+import ./times { Instant }
+
+// What has been seen of one file. `birth` was learned when its change time was `changed`.
+data Owner { kind: FileKind, changed: Instant, birth: Birth }
+
+// The files that the scan has come across so far.
+pub type Register { owners: Map<FileId, Owner> }
+
+pub fn Register.new() -> Register { Register { owners: Map() } }
+
+// A file that hasn't changed since it was seen needn't be asked for its birth time again.
+pub fn Register.known_birth(self, status: Status) -> Birth? {
+  owner = try @owners.get(status.id)
+  if owner.changed == status.changed and owner.birth is not :unavailable {
+    owner.birth
+  } else {
+    none
+  }
+}
+
+// Whether the register has this sighting's kind, and any birth time, under its id.
+pub spec fn Register.has(self, seen: Sighting) -> Bool {
+  @owners.get(seen.status.id) is some(owner)
+    and owner.kind == seen.status.kind
+    and if seen.birth is :at(_) { owner.birth == seen.birth }
+}
+
+// Gives each sighting the first generation of its inode number that it could be of.
+pub fn Register.identify(edit self, edit sightings: [Sighting]) {
+  claim every seen in sightings { @has(seen) }
+  claim every seen: Sighting {
+    if (old self).has(seen) { @has(seen) }
+  }
+
+  for edit sighting in sightings { sighting.status.id = @enter(sighting.status, sighting.birth) }
+}
+
+fn Register.enter(edit self, status: Status, birth: Birth) -> FileId {
+  var id = status.id
+  while @owners.get(id) is some(owner) and owner.is_other_than(status.kind, birth) {
+    id.generation += 1
+  }
+
+  if birth is :at(_) or @owners.get(id)?.birth is not some(:at(_)) {
+    @owners[id] = Owner { kind: status.kind, changed: status.changed, birth }
+  }
+
+  id
+}
+
+fn Owner.is_other_than(self, kind: FileKind, birth: Birth) -> Bool {
+  kind != @kind or (birth is :at(_) and @birth is :at(_) and birth != @birth)
+}

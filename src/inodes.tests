@@ -1,0 +1,38 @@
+fn seen(inode: Int, kind: FileKind, birth: Birth, changed: Instant = 9) -> Sighting {
+  id = FileId { device: 1, inode }
+  Sighting {
+    name: "a",
+    status: Status { id, kind, size: 0, links: 1, modified: 9, changed },
+    birth,
+  }
+}
+
+fn generations(take sightings: List<Sighting>) -> List<Int> {
+  var register = Register()
+  register.identify(edit sightings)
+  sightings.map(sighting => sighting.status.id.generation)
+}
+
+test "another birth time or another kind means another file" {
+  expect generations([
+    seen(7, :file, :at(1)),
+    seen(7, :file, :at(2)),
+    seen(7, :link, :unavailable),
+    seen(8, :file, :at(2)),
+    seen(7, :file, :at(2)),
+  ]) == [0, 1, 2, 0, 1]
+}
+
+test "an unknown birth time doesn't split a file, or hide one that was known" {
+  unknown = seen(7, :file, each(Birth.unavailable, Birth.not_recorded))
+  expect generations([unknown, seen(7, :file, :at(1)), unknown, seen(7, :file, :at(2))])
+    == [0, 0, 0, 1]
+}
+
+test "a birth time is remembered only until the file changes" {
+  var register = Register(), sightings = [seen(7, :file, :at(1)), seen(8, :link, :unavailable)]
+  register.identify(edit sightings)
+  expect register.known_birth(sightings[0].status) == :at(1)
+  expect register.known_birth(sightings[1].status) is none
+  expect register.known_birth(seen(7, :file, :unavailable, changed: 10).status) is none
+}
