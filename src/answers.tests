@@ -67,3 +67,15 @@ test "a time that was seen under another name says so" {
     "    old was also seen as new: a hard link, a rename, or a new file that got its inode\n"
   )
 }
+
+// The answer about two files that were modified this far apart.
+fn answer_for_gap(start: times.Instant, nanos: Int) -> List<Text> {
+  review = review_of([file("a", none, start, start), file("b", none, start + nanos, start + nanos)])
+  (one, other) = (Subject { stamp: :modified, name: "a" }, Subject { stamp: :modified, name: "b" })
+  describe(review, one, other, questions.ask(review, one, other))
+}
+
+test "a yes that's only just outside the margin gives figures that show it" {
+  expect answer_for_gap(night, 20_097_553)[3]
+    == "They're 20,097,553 ns apart, and it takes more than 20,000,001 ns to separate them."
+}
