@@ -1,3 +1,4 @@
+import ./clocks
 import ./evidence { File }
 import ./samples { at_second, file, night, review_of }
 
@@ -78,4 +79,24 @@ fn answer_for_gap(start: times.Instant, nanos: Int) -> List<Text> {
 test "a yes that's only just outside the margin gives figures that show it" {
   expect answer_for_gap(night, 20_097_553)[3]
     == "They're 20,097,553 ns apart, and it takes more than 20,000,001 ns to separate them."
+}
+
+// Reads "20.1 ms" or "20,000,001 ns".
+fn read_span(number: Str, unit: Str) -> Int {
+  (whole, tenth) = number.cut('.')
+  tenths = "{whole.replace(",", "")}{tenth else "0"}".to_int() else panic("{number} is a number")
+  power = ["ns", "us", "ms", "s"].find(unit) else panic("{unit} is a unit")
+  tenths * 1_000.pow(power) / 10
+}
+
+type Few = Int where -20 <= it <= 20
+
+test "the printed distance is over the printed margin just when the answer is yes" (units: Few) {
+  grid = each(clocks.Grid.all)
+  gap = (20 * times.millisecond).round_up(grid.nanos) + units * grid.nanos
+  lines = answer_for_gap(night - night % grid.nanos, gap.abs())
+
+  words = lines[3].words().list()
+  expect (read_span(words[1], words[2]) > read_span(words[9], words[10]))
+    == lines[0].starts_with("Yes")
 }
