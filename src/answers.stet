@@ -59,8 +59,16 @@ fn describe_disturbance(file: File) -> List<Text> {
 fn describe_distance(first: Event, second: Event) -> Text {
   (early, late) = if first.at <= second.at { (first, second) } else { (second, first) }
   margin = (early.window.latest - early.at) + (late.at - late.window.earliest)
-  "They're {times.show_span(late.at - early.at)} apart, and it takes more than"
-    + " {times.show_span(margin)} to separate them."
+  distance = late.at - early.at
+
+  // Rounding mustn't hide that they're just far enough apart.
+  (apart, needed) = if distance > margin and times.show_span(distance) == times.show_span(margin) {
+    ("{Int(distance).with_commas()} ns", "{Int(margin).with_commas()} ns")
+  } else {
+    (times.show_span(distance), times.show_span(margin))
+  }
+
+  "They're {apart} apart, and it takes more than {needed} to separate them."
 }
 
 fn describe_caution(review: Review, caution: Caution) -> Text {
