@@ -74,3 +74,10 @@ test "a yes or a no is right about what really happened, on any two of Linux's d
   // Two times on FAT's grid are separate from three of its units apart.
   if moments[1] - moments[0] > 6_020_000_000 { expect verdict == :ordered(:earlier) }
 }
+
+test "two ticks of a Windows file server are a tie, though too few times show its tick" {
+  early = night - night % 100
+  late = early + 2 * Tick.hz_64.nanos
+  files = [file("a", early, early, early), file("b", late, late, late)]
+  expect answer("born:a", "born:b", files).verdict == :ordered(:tied)
+}
