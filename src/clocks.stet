@@ -53,7 +53,7 @@ pub spec fn stores_on(files: [File], device: Int, stamp: Stamp, grid: Grid) -> B
 spec fn ticks_by(files: [File], device: Int, tick: Tick, start: Instant, stray: Instant) -> Bool {
   every at: Instant {
     if is_found(files, device, :born, at) or is_found(files, device, :changed, at) {
-      at == stray or is_on_beat(at, start, tick)
+      can_read(tick, at) and (at == stray or is_on_beat(at, start, tick))
     }
   }
 }
@@ -67,12 +67,13 @@ pub spec fn is_right_grid(estimated: Grid?, files: [File], device: Int, stamp: S
   }
 }
 
+// Only Windows ticks at 64 Hz, and it counts in units of 100 ns.
+spec fn can_read(tick: Tick, at: Instant) -> Bool { tick != :hz_64 or at % 100 == 0 }
+
 spec fn is_no_finer_tick(estimated: Tick, files: [File], device: Int) -> Bool {
   opaque
   every real: Tick, start: Instant, stray: Instant {
-    if ticks_by(files, device, real, start, stray) {
-      estimated == :assumed or estimated.nanos >= real.nanos
-    }
+    if ticks_by(files, device, real, start, stray) { estimated.nanos >= real.nanos }
   }
 }
 
@@ -188,7 +189,9 @@ spec fn is_on_beat(at: Instant, start: Instant, tick: Tick) -> Bool {
 }
 
 spec fn is_ticking(readings: [Instant], tick: Tick, start: Instant, stray: Instant) -> Bool {
-  every at in readings { at == stray or is_on_beat(at, start, tick) }
+  every at in readings {
+    can_read(tick, at) and (at == stray or is_on_beat(at, start, tick))
+  }
 }
 
 // Readings of a ticking clock are a whole number of ticks apart. Returns the coarsest tick that
@@ -196,9 +199,7 @@ spec fn is_ticking(readings: [Instant], tick: Tick, start: Instant, stray: Insta
 fn tick_of(take readings: List<Instant>) -> Tick {
   // A clock is never taken for a finer one, even if one reading came from elsewhere.
   claim every real: Tick, start: Instant, stray: Instant {
-    if is_ticking(old readings, real, start, stray) {
-      result == :assumed or result.nanos >= real.nanos
-    }
+    if is_ticking(old readings, real, start, stray) { result.nanos >= real.nanos }
   }
 
   readings.sort()
