@@ -29,9 +29,8 @@
 ## Other rules
 - FOLDER itself may be a symbolic link, since the reviewer named it. Other disks that are mounted
   inside it are walked, and each has its own clock estimate.
-- If no tick shows in the birth and change times, 10 ms is assumed, so times within 20 ms are tied.
-  A finer tick is believed only if half of the gaps, and at least four, fit it to within
-  nanoseconds.
+- The tick is looked for in birth and change times. One under 10 ms is believed only if half of the
+  gaps, and at least four, fit it to within nanoseconds.
 - A time on a grid of 2 s may also have been rounded up, as Windows does on FAT.
 - Events on different disks are ordered as if their clocks agreed, with a caution that says so.
 - A birth time of exactly zero counts as unknown.

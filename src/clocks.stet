@@ -16,15 +16,17 @@ pub table Grid        | nanos: Int {
   two_seconds         | 2 * second
 }
 
-// The ticks that kernels use, coarsest first. `assumed` is the coarsest that Linux has, and stands
-// in when the times show none of them.
-pub table Tick | nanos: Int {
-  hz_64        | 15_625_000
-  hz_100       | 10_000_000
-  hz_250       | 4_000_000
-  hz_300       | 3_333_333
-  hz_1000      | 1_000_000
-  assumed      | 10_000_000
+// The ticks that kernels use, coarsest first. When the times show none of them, the coarsest that
+// could have left them is assumed: Linux's, unless they're in units that Windows could have
+// written.
+pub table Tick    | nanos: Int | is_assumed: Bool {
+  hz_64           | 15_625_000 | false
+  hz_100          | 10_000_000 | false
+  hz_250          | 4_000_000  | false
+  hz_300          | 3_333_333  | false
+  hz_1000         | 1_000_000  | false
+  assumed         | 10_000_000 | true
+  assumed_windows | 15_625_000 | true
 }
 
 // How far a reading can be behind the real time. The kernel adds only whole ticks to its clock, so
@@ -68,7 +70,10 @@ pub spec fn is_right_grid(estimated: Grid?, files: [File], device: Int, stamp: S
 }
 
 // Only Windows ticks at 64 Hz, and it counts in units of 100 ns.
-spec fn can_read(tick: Tick, at: Instant) -> Bool { tick != :hz_64 or at % 100 == 0 }
+spec fn can_read(tick: Tick, at: Instant) -> Bool {
+  opaque
+  tick.nanos != Tick.hz_64.nanos or at % 100 == 0
+}
 
 spec fn is_no_finer_tick(estimated: Tick, files: [File], device: Int) -> Bool {
   opaque
@@ -136,7 +141,9 @@ fn disk_tick(files: [File], device: Int, on_disk: [Int]) -> Tick {
   readings = times_of(files, device, on_disk, :born) + times_of(files, device, on_disk, :changed)
 
   prove every real: Tick, start: Instant, stray: Instant {
-    if ticks_by(files, device, real, start, stray) { is_ticking(readings, real, start, stray) }
+    if ticks_by(files, device, real, start, stray) {
+      is_ticking(readings, real, start, stray) and readings.all(at => can_read(real, at))
+    }
   }
 
   tick_of(readings)
@@ -189,17 +196,37 @@ spec fn is_on_beat(at: Instant, start: Instant, tick: Tick) -> Bool {
 }
 
 spec fn is_ticking(readings: [Instant], tick: Tick, start: Instant, stray: Instant) -> Bool {
-  every at in readings {
-    can_read(tick, at) and (at == stray or is_on_beat(at, start, tick))
+  every at in readings { at == stray or is_on_beat(at, start, tick) }
+}
+
+fn tick_of(take readings: List<Instant>) -> Tick {
+  // A clock is never taken for a finer one, even if one reading came from elsewhere.
+  claim every real: Tick, start: Instant, stray: Instant {
+    if is_ticking(old readings, real, start, stray)
+        and (old readings).all(at => can_read(real, at)) {
+      result.nanos >= real.nanos
+    }
   }
+
+  assumed = coarsest_tick(readings)
+  shown_tick(readings) else assumed
+}
+
+fn coarsest_tick(readings: [Instant]) -> Tick {
+  claim every real: Tick {
+    if readings.all(at => can_read(real, at)) { result.nanos >= real.nanos }
+  }
+
+  if is_on(readings, :hundred_nanoseconds) { :assumed_windows } else { :assumed }
 }
 
 // Readings of a ticking clock are a whole number of ticks apart. Returns the coarsest tick that
 // shows in the gaps between neighboring readings.
-fn tick_of(take readings: List<Instant>) -> Tick {
-  // A clock is never taken for a finer one, even if one reading came from elsewhere.
+fn shown_tick(take readings: List<Instant>) -> Tick? {
   claim every real: Tick, start: Instant, stray: Instant {
-    if is_ticking(old readings, real, start, stray) { result.nanos >= real.nanos }
+    if result is some(tick) and is_ticking(old readings, real, start, stray) {
+      tick.nanos >= real.nanos
+    }
   }
 
   readings.sort()
@@ -209,13 +236,18 @@ fn tick_of(take readings: List<Instant>) -> Tick {
   grid = grid_of(readings)
   for longest in longest_gaps {
     gaps = gaps_between(readings, longest)
+    prove every real: Tick, start: Instant, stray: Instant {
+      if is_ticking(old readings, real, start, stray) {
+        every gap in gaps { is_explained(gap, real, start, stray) }
+      }
+    }
 
     for tick in Tick.all {
-      if tick != :assumed and tick.nanos > grid.nanos and shows_in(gaps, tick) { return tick }
+      if not tick.is_assumed and tick.nanos > grid.nanos and shows_in(gaps, tick) { return tick }
     }
   }
 
-  :assumed
+  none
 }
 
 // Whether the gap is between two of this clock's readings, or else has the stray one at an end.

@@ -15,7 +15,8 @@ test "one fine time shows that the grid is fine" {
 }
 
 test "each tick is a second divided by its rate" {
-  expect Tick.all.map(tick => tick.nanos) == [64, 100, 250, 300, 1_000, 100].map(hz => second / hz)
+  expect Tick.all.map(tick => tick.nanos)
+    == [64, 100, 250, 300, 1_000, 100, 64].map(hz => second / hz)
 }
 
 test "each kernel's tick is found, though the clock drifts" {
@@ -86,7 +87,7 @@ test "small jobs on mixed kernels are never given too fine a tick, and most get 
 }
 
 test "a grid of milliseconds isn't taken for a tick" {
-  expect tick_of([0, 3, 6, 13, 16, 23, 26].map(ms => Instant(ms * millisecond))) == :assumed
+  expect tick_of([0, 3, 6, 13, 16, 23, 26].map(ms => Instant(ms * millisecond))) == :assumed_windows
 }
 
 test "each disk and each kind of time has its own grid" {

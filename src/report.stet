@@ -171,8 +171,9 @@ fn describe_clock(clock: DiskClock) -> List<Text> {
   tick = times.show_span(clock.tick.nanos)
   [
     "Times are stored in units of: {grids.join(", ")}.",
-    if clock.tick == :assumed {
-      "No regular tick shows in them, so {tick} is assumed, the coarsest that Linux has."
+    if clock.tick.is_assumed {
+      maker = if clock.tick == :assumed_windows { "Windows" } else { "Linux" }
+      "No regular tick shows in them, so {tick} is assumed, the coarsest that {maker} has."
     } else {
       "The clock ticked about every {tick}."
     },

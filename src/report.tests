@@ -206,3 +206,9 @@ test "the clock's units are listed in one order, whichever file comes first" {
   review = review_of([file("a", none, night, night), file("b", night, night, night)])
   expect report_on(review).contains("born 1 ns, modified 1 ns, changed 1 ns.")
 }
+
+test "a disk that Windows could have written is assumed to have its tick" {
+  at = night - night % 100
+  expect report_on(review_of([file("a", at, at, at)]))
+    .contains("so 15.6 ms is assumed, the coarsest that Windows has.")
+}
