@@ -5,6 +5,13 @@
   `stat`. Leased files are left alone, but rule 1 can still break for a lease that /proc/locks
   doesn't show (README.md). Using only `stat` would close that, and lose the birth times of busy
   files, of very deep ones, and of every file where GNU `stat` is missing.
+- **Does "modified" mean the last change to the contents?** Linux doesn't record that for mapped
+  files or long writes (README.md), so `before` can say yes about a file that was still being
+  written later. The times can't show which files those are. The alternative is a caution on every
+  answer that puts a modification first.
+- **Should a caution change the exit code?** A yes exits with 0 even if it comes with a note that
+  the time may have been set, that a clock went back, or that the disks differ, so a script misses
+  the note. Exiting with 3 would also give up on every file that was renamed after its last write.
 - **Should the margins trust the estimated tick at all?** SPEC.md asks for an estimate, so they do.
   But on a kernel that mixes fine and coarse readings, no set of times rules out a coarser tick for
   certain, and rules 2 and 3 rest on it. Never going below 10 ms would be certain on Linux, at the
