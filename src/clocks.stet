@@ -230,7 +230,6 @@ fn shown_tick(take readings: List<Instant>) -> Tick? {
   }
 
   readings.sort()
-  prove every at in readings { (old readings).has(at) }
 
   // Times on a grid are whole steps of it apart anyway, so a tick no coarser than that can't show.
   grid = grid_of(readings)

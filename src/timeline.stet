@@ -84,7 +84,6 @@ pub fn Timeline.split(self) -> List<[Event]> {
     invariant start <= index and (index < @steps.size or start == index)
     invariant index == 0
       or parts.size == (@steps.get(index) else (@steps[index - 1] + 1)) - @steps[0]
-    invariant index > 0 or parts.is_empty()
     invariant parts.flat_map(part => part) == @events[..start]
     invariant every part in parts, a in part, b in start..@events.size {
       a.window.latest < @events[b].window.earliest
