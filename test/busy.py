@@ -6,10 +6,12 @@ import re
 import shutil
 import subprocess
 import sys
+from string import ascii_lowercase
 
 PROGRAM = os.environ["PROGRAM"]
 STAT = shutil.which("stat")
 MAKERS = {"file": ": >", "link": "ln -s nowhere", "folder": "mkdir", "pipe": "mkfifo"}
+SEVERAL_NAMES = re.compile(r"^  ([a-z])\b.* (is also|was also seen as) ([a-z](?:, [a-z])*)\b", re.M)
 
 
 class Job:
@@ -19,7 +21,7 @@ class Job:
         self.rng, self.kinds, self.file_of = rng, [], {}
 
     def step(self, actions):
-        new = self.rng.choice([name for name in "abcdefghijklmnopqrstuvwxyz" if name not in self.file_of])
+        new = self.rng.choice([name for name in ascii_lowercase if name not in self.file_of])
         action = self.rng.choice(actions) if self.file_of else "make"
         if action == "make":
             self.file_of[new] = len(self.kinds)
@@ -54,7 +56,8 @@ def check(seed):
 
     changes = job.steps(8, ["make", "make", "remove", "remove", "rename", "link", "touch"])
     with open("bin/stat", "w") as stand_in:
-        stand_in.write(f'#!/bin/sh\n{STAT} "$@"\nmkdir done{seed} || exit\ncd {folder}\n{changes}\n')
+        stand_in.write(f'#!/bin/sh\n{STAT} "$@"\n')
+        stand_in.write(f"mkdir done{seed} || exit\ncd {folder}\n{changes}\n")  # only the first time
     os.chmod("bin/stat", 0o755)
     after = [job.names(file) for file in range(len(job.kinds))]
     before += [set()] * (len(after) - len(before))
@@ -70,7 +73,7 @@ def check(seed):
     for stamp in ["born", "modified", "changed"]:
         rows = re.findall(rf"^    \d\S+ \S+  [a-z, ]*{stamp}[a-z, ]*  [a-z]\b", shown, re.M)
         assert len(rows) == len(files), f"{len(rows)} {stamp} for {len(files)} files in {story}"
-    several = re.findall(r"^  ([a-z])\b.* (is also|was also seen as) ([a-z](?:, [a-z])*)\b", shown, re.M)
+    several = SEVERAL_NAMES.findall(shown)
     listed = [(words, {first, *others.split(", ")}) for first, words, others in several]
     assert sorted(sorted(names) for _, names in listed) == sorted(
         sorted(names) for names in files if len(names) > 1
