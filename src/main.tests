@@ -74,3 +74,31 @@ test "a reader that goes away ends the tool with 141" {
     expect process.wait_for_exit(1m) == 141
   })
 }
+
+test "names that differ only in an invisible character get rows that differ" {
+  with_job(() => {
+    for name in ["log", "lo\u{200b}g", "log\u{a0}"] { write_file("job/{name}", "") }
+    wait(1m)
+    shown = run_command("show job")
+    for name in ["log", `$'lo\xe2\x80\x8bg'`, `$'log\xc2\xa0'`] {
+      expect shown.stdout.contains("  {name}\n")
+    }
+  })
+}
+
+test "a name that wasn't found is repeated with its invisible characters escaped" {
+  with_job(() => {
+    for (typed, shown) in [
+      ("lo\u{200b}g", `$'lo\xe2\x80\x8bg'`),
+      ("log\u{a0}", `$'log\xc2\xa0'`),
+      ("\u{feff}log", `$'\xef\xbb\xbflog'`),
+      ("café\u{ad}/a\\b", `$'café\xc2\xad/a\x5cb'`),
+      ("log\u{3164}\u{fe0f}\u{e0041}", `$'log\xe3\x85\xa4\xef\xb8\x8f\xf3\xa0\x81\x81'`),
+      ("café/日志", "café/日志"),
+    ] {
+      refusal = CommandResult { exit_code: 2, stderr: "timeline: {shown} isn't in the folder\n" }
+      expect run_command("before job 'born:{typed}' modified:in.csv") == refusal
+      expect run_command("before job modified:in.csv 'born:{typed}'") == refusal
+    }
+  })
+}
