@@ -32,6 +32,7 @@
 5. Each file appears once, however many hard links it has, and no symbolic link is followed.
 6. A file that changes during the scan is marked, and whatever couldn't be read is listed.
 7. I never get a plain yes or no that rests on a time that can't be taken at face value.
+8. A name that's printed can be pasted into bash, and means exactly that file.
 
 ## Other rules
 - FOLDER itself may be a symbolic link, since the reviewer named it. Other disks that are mounted
@@ -49,5 +50,7 @@
   before the scan or after it.
 - A minute or more without an event is pointed out on the timeline.
 - `before` answers no for two names of the same event, and a name that wasn't found is an error.
-- A name with unusual characters is quoted as bash would read it. A time outside the years 0 to 9999
-  is written as `@` and its seconds since 1970.
+- A name with unusual characters is quoted as bash would read it. These are written as `\xNN` for
+  each byte: control characters, direction marks, bytes that aren't UTF-8, Unicode's white space
+  other than the plain space, and its default ignorable code points.
+- A time outside the years 0 to 9999 is written as `@` and its seconds since 1970.

@@ -1,5 +1,6 @@
 // The names of files inside the folder under review.
 import system
+import unicode
 
 // A path from the top of the folder, such as logs/run.log, as `system.decode_file_name` spells it.
 pub type Name = Text
@@ -23,8 +24,8 @@ pub fn parent(name: Str) -> Str? {
   if last is none { top } else { folder }
 }
 
-// Quotes a name as bash would read it, so that it can't pass for a line of the report or control
-// the terminal, and so that the reviewer can paste it into a command.
+// Quotes a name as bash would read it, so that it can't pass for another name or a line of the
+// report, or control the terminal, and so that the reviewer can paste it into a command.
 pub fn show(name: Str) -> Text {
   if name.chars.all(char => is_plain(char)) { return name }
   if not name.chars.any(char => needs_escape(char)) { return "'{name}'" }
@@ -41,9 +42,15 @@ pub fn show(name: Str) -> Text {
   shown + "'"
 }
 
-fn needs_escape(char: Char) -> Bool { char.is_unsafe_to_print() or char == '\'' }
+fn needs_escape(char: Char) -> Bool {
+  char.is_unsafe_to_print() or is_invisible(char) or char == '\''
+}
+
+fn is_invisible(char: Char) -> Bool {
+  (char.is_space() and char != ' ') or unicode.is_default_ignorable(char)
+}
 
 fn is_plain(char: Char) -> Bool {
-  if Int(char) >= 0x80 { return not char.is_unsafe_to_print() }
+  if Int(char) >= 0x80 { return not needs_escape(char) }
   char is 'a'..='z' | 'A'..='Z' | '0'..='9' | '.' | '_' | '-' | '/' | '+' | '=' | ':' | '@' | '%'
 }

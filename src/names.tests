@@ -12,7 +12,7 @@ test "no name can control the terminal" (path: List<u8>) {
 
 // Unicode's White_Space and Default_Ignorable_Code_Point beyond ASCII, written out so that the test
 // doesn't rest on the same tables as the code.
-fn is_invisible(code: Int) -> Bool {
+fn is_space_or_ignorable(code: Int) -> Bool {
   match code {
     0x85 | 0xa0 | 0x1680 | 0x2000..=0x200a | 0x2028 | 0x2029 | 0x202f | 0x205f | 0x3000 => true
     0xad | 0x34f | 0x61c | 0x115f | 0x1160 | 0x17b4 | 0x17b5 | 0x180b..=0x180f => true
@@ -26,7 +26,7 @@ test "beyond ASCII, a character is escaped just if it's invisible or unsafe" {
   for code in 0x80..=0x10ffff {
     char = Char.of(u32(code)) else continue
     name = "{char}"
-    if is_invisible(code) {
+    if is_space_or_ignorable(code) {
       expect show(name) == "$'{name.bytes.map(byte => "\\x{Int(byte).hex(2)}").join("")}'"
     } else {
       expect (show(name) == name) == not char.is_unsafe_to_print()
