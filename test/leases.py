@@ -4,6 +4,7 @@ import fcntl
 import os
 import signal
 import subprocess
+import time
 
 PROGRAM = os.environ["PROGRAM"]
 
@@ -31,3 +32,15 @@ assert stat("%.9W %.9Y %.9Z") == before, "looking changed the file's times"
 assert fcntl.fcntl(held, fcntl.F_GETLEASE) == fcntl.F_WRLCK, "looking broke the lease"
 if stat("%W") != "0":
     assert "unknown birth time" not in shown.stdout, shown.stdout
+
+# The lease is taken once the scan is under way.
+for number in range(20_000):
+    open(f"job/empty{number}", "w").close()
+for delay_ms in range(40, 101, 10):
+    fcntl.fcntl(held, fcntl.F_SETLEASE, fcntl.F_UNLCK)
+    with subprocess.Popen([PROGRAM, "show", "job"], stdout=subprocess.DEVNULL) as scan:
+        time.sleep(delay_ms / 1000)
+        fcntl.fcntl(held, fcntl.F_SETLEASE, fcntl.F_WRLCK)
+        assert scan.wait(timeout=60) == 0
+    assert stat("%.9W %.9Y %.9Z") == before, f"a lease taken after {delay_ms} ms was broken"
+    assert fcntl.fcntl(held, fcntl.F_GETLEASE) == fcntl.F_WRLCK
