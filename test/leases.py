@@ -1,5 +1,6 @@
 #!/usr/bin/env python3
 """Checks that looking doesn't disturb a program that holds a lease, as Samba and nfsd do."""
+import ctypes
 import fcntl
 import os
 import signal
@@ -44,3 +45,15 @@ for delay_ms in range(40, 101, 10):
         assert scan.wait(timeout=60) == 0
     assert stat("%.9W %.9Y %.9Z") == before, f"a lease taken after {delay_ms} ms was broken"
     assert fcntl.fcntl(held, fcntl.F_GETLEASE) == fcntl.F_WRLCK
+
+# The leased file keeps trading names with a folder, so it may be opened in that folder's place.
+AT_FDCWD, RENAME_EXCHANGE = -100, 2
+rename = ctypes.CDLL(None).renameat2
+os.makedirs("swapped/a")
+os.link("job/held", "swapped/b")
+for _ in range(40):
+    with subprocess.Popen([PROGRAM, "show", "swapped"], stdout=subprocess.DEVNULL) as scan:
+        while scan.poll() is None:
+            assert rename(AT_FDCWD, b"swapped/a", AT_FDCWD, b"swapped/b", RENAME_EXCHANGE) == 0
+    assert scan.returncode in (0, 1)  # It's 1 if the folder was gone before it could be listed.
+    assert fcntl.fcntl(held, fcntl.F_GETLEASE) == fcntl.F_WRLCK, "it was opened as a folder"
