@@ -4,6 +4,7 @@ import cli
 import exec
 import io
 import system
+import unix { FileInfo }
 import ./answers
 import ./names
 import ./questions { Subject, Verdict }
@@ -14,6 +15,17 @@ import ./scan
 // Looking changes nothing: the program only reads, apart from running the one `stat` command that
 // package.stet allows.
 claim never uses files except [files.read, exec.run]
+
+// Even opening a file to read would break a lease on it. These calls open only folders.
+claim never uses files except [
+  io.Folder.open_to_read,
+  io.Folder.subfolder,
+  FileInfo.read_folder,
+  FileInfo.stat,
+  FileInfo.stat_of,
+  FileInfo.id_of,
+  exec.run,
+]
 
 // Reconstructs the order of events in a failed job's folder from its files' timestamps.
 //
