@@ -1,10 +1,6 @@
 # Notes
 
 ## Open questions
-- **Should regular files be opened at all?** It's the only way to get a birth time without GNU
-  `stat`. Leased files are left alone, but rule 1 can still break for a lease that /proc/locks
-  doesn't show (README.md). Using only `stat` would close that, and lose the birth times of busy
-  files, of very deep ones, and of every file where GNU `stat` is missing.
 - **Does "modified" mean the last change to the contents?** Linux doesn't record that for mapped
   files or long writes (README.md), so `before` can say yes about a file that was still being
   written later. The times can't show which files those are. The alternative is a caution on every
@@ -24,7 +20,9 @@
   ahead of the reviewer's would produce it. It's pointed out as doubtful.
 
 ## Rules that must always hold
-1. Looking at my folder never changes a modification, change or birth time in it.
+1. Looking at my folder never breaks another program's lease on a file, whenever it was taken, and
+   never changes a modification, change or birth time. No regular file in it is ever opened: I'd
+   rather lose a birth time.
 2. I'm never told that one event came before another when they're too close to separate.
 3. A time is called altered only when ordinary writing with a steady clock couldn't have produced
    it, and I'm shown the times that say so.

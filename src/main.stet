@@ -20,7 +20,7 @@ claim never uses files except [files.read, exec.run]
 claim never uses files except [
   io.Folder.open_to_read,
   io.Folder.subfolder,
-  FileInfo.read_folder,
+  FileInfo.read_names,
   FileInfo.stat,
   FileInfo.stat_of,
   FileInfo.id_of,

@@ -7,9 +7,11 @@ pub type Name = Text
 
 pub const top = "."
 
-pub fn of_path(relative_path: [u8]) -> Name {
-  if relative_path.is_empty() { top } else { system.decode_file_name(relative_path) }
+pub fn join(folder: Str, entry: Str) -> Name {
+  if folder == top { entry } else { "{folder}/{entry}" }
 }
+
+pub fn last_part(name: Str) -> Str { name.cut_last('/').1 else name }
 
 // Accepts the other ways to spell a name, such as ./logs/ for logs.
 pub fn tidy(typed: Str) -> Name {

@@ -3,11 +3,11 @@ test "a name is quoted only as far as it needs" {
   expect show("résumé") == "résumé"
   expect show("last run, final") == "'last run, final'"
   expect show("it's\n\\") == `$'it\x27s\x0a\x5c'`
-  expect show(of_path([0xff, 'a'])) == `$'\xffa'`
+  expect show(system.decode_file_name([0xff, 'a'])) == `$'\xffa'`
 }
 
 test "no name can control the terminal" (path: List<u8>) {
-  expect not show(of_path(path)).chars.any(char => char.is_unsafe_to_print())
+  expect not show(system.decode_file_name(path)).chars.any(char => char.is_unsafe_to_print())
 }
 
 // Unicode's White_Space and Default_Ignorable_Code_Point beyond ASCII, written out so that the test

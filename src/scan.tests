@@ -1,14 +1,14 @@
 import exec { Exec, FakeExec, FakeStreams, Script, Scripts }
+import file_details
 import net { Net }
 import sim
 import system { Disk, FakeDisk, Fs }
 import unix { FakeProcess, Process, FileControl, FileIdentity, FileInfo }
+import ./evidence { Unread }
 
 fn job_disk() -> FakeDisk {
   var disk = FakeDisk.new()
-  for path in ["job/in.csv", "job/logs/run.log", "elsewhere/secret", "/proc/locks"] {
-    disk.files[path] = []
-  }
+  for path in ["job/in.csv", "job/logs/run.log", "elsewhere/secret"] { disk.files[path] = [] }
 
   disk
 }
@@ -71,29 +71,64 @@ test "hard links are one file" {
   expect found.files[1].other_names == ["logs/input"]
 }
 
-test "a birth time is the system's, or else unknown" {
+test "a folder's birth time is the system's, or else unknown" {
+  io.make_folders("folders/a/b/c")
   for created in [some(5), none, some(0)] {
     FileInfo.id_of.answer_next(:ok(FileIdentity { mount: 1, created }))
   }
 
   FileInfo.id_of.answer_next(:unsupported)
-  expect scan("job").files.map(file => file.birth)
+  expect scan("folders").files.map(file => file.birth)
     == [:at(5), :not_recorded, :not_recorded, :unavailable]
 }
 
-test "a file that has taken another's name doesn't lend it a birth time" {
-  examined = file_details.metadata_of(io.open("elsewhere/secret"))
-  var births = List<Birth>()
-  file_trees.walk_in(io.Folder.open_to_read("job/logs"), entry => {
-    if entry.event is :found(_) {
-      births.push(birth_by_opening(entry, examined, leases.current()))
-    }
+test "a folder that has taken another's name doesn't lend it a birth time" {
+  io.make_folders("folders/a")
+  replaced = file_details.metadata_of(io.Folder.open_to_read("elsewhere"))
+  top = io.Folder.open_to_read("folders")
+  FileInfo.stat.answer_next(:ok(replaced))
+  for created in [4, 5] {
+    FileInfo.id_of.answer_next(:ok(FileIdentity { mount: 1, created }))
+  }
 
-    :enter
-  })
+  seen = walks.walk(top).sightings[1]
+  expect seen.birth == :at(5)
+  expect seen.status.id.inode == file_details.metadata_of(top.subfolder("a")).inode
+}
 
-  expect births == [:unavailable]
-  expect FileInfo.id_of never called
+test "a file that has taken a folder's name is recorded, and doesn't lend it a birth time" {
+  replaced = file_details.metadata_of(io.Folder.open_to_read("elsewhere"))
+  top = io.Folder.open_to_read("job/logs")
+  FileInfo.stat.answer_next(:ok(replaced))
+  seen = walks.walk(top)
+  expect seen.unread == [Unread { name: "run.log", reason: :not_folder }]
+  expect seen.sightings[1].birth == :unavailable
+  expect FileInfo.id_of.calls.size == 1
+}
+
+test "a tree that's too deep to hold open is walked whole and in order" {
+  var path = "d", going_down: List<Text> = ["."], coming_up = List<Text>()
+  for _ in 0..100 {
+    Fs.files["deep/{path}/z"] = []
+    going_down.push(path)
+    coming_up.insert(0, "{path}/z")
+    path += "/d"
+  }
+
+  expect names_in(scan("deep")) == going_down + coming_up
+}
+
+test "a deep folder that's another one when the walk comes back to it is recorded" {
+  for path in ["a/{"d/".repeat(100)}z", "a/z", "z"] { Fs.files["deep/{path}"] = [] }
+  top = io.Folder.open_to_read("deep")
+
+  // At first, the top and `a` seem to be this folder.
+  moved = file_details.metadata_of(io.Folder.open_to_read("elsewhere"))
+  for _ in 0..3 { FileInfo.stat_of.answer_next(:ok(moved)) }
+  seen = walks.walk(top)
+  expect seen.unread == [Unread { name: "a", reason: :busy }]
+  expect not seen.sightings.any(sighting => sighting.name == "a/z")
+  expect seen.sightings.last()?.name == "z"
 }
 
 test "a pipe is never opened" {
@@ -105,41 +140,13 @@ test "a pipe is never opened" {
   expect Disk.open.calls.size - opens_before == opens_without_pipe
 }
 
-fn was_opened(name: Str) -> Bool {
-  Disk.open.calls.any(call => call.args.at is :below(_, path) and path == name.bytes)
-}
-
-// What another program holds on a file, and how /proc/locks shows that.
-table Hold       | is_lease: Bool | line: Str {
-  lease          | true           | "LEASE  ACTIVE    WRITE"
-  breaking_lease | true           | "LEASE  BREAKING  READ"
-  delegation     | true           | "DELEG  ACTIVE    WRITE"
-  record_lock    | false          | "POSIX  ADVISORY  WRITE"
-  file_lock      | false          | "FLOCK  ADVISORY  WRITE"
-}
-
-test "a file is opened just if nobody has a lease on it" (holds: [List<Hold>; 3]) {
-  var locks = ""
-  for index, on_file in holds {
-    io.save("elsewhere/{index}", "")
-    file_details.make_hard_link("elsewhere/{index}", "job/held{index}")
-    inode = file_details.metadata_of(io.open("elsewhere/{index}")).inode
-    for hold in on_file {
-      locks.add("{index + 1}: {hold.line} 77 fe:00:{inode} 0 EOF\n")
-    }
-  }
-
-  Fs.files["/proc/locks"] = locks.into_bytes()
+test "every open asks the system for a folder" {
   _ = scan("job")
-  for index, on_file in holds {
-    expect was_opened("held{index}") == not on_file.any(hold => hold.is_lease)
-  }
-}
+  below = Disk.open.calls.filter_map(call => {
+    if call.args.at is :below(_, path) and not path.is_empty() { path.utf8_lossy() } else { none }
+  })
 
-test "no file is opened if the leases can't be listed" {
-  Fs.denied = ["/proc/locks"]
-  expect scan("job").unread.is_empty()
-  expect not was_opened("in.csv")
+  expect below == ["logs/", "logs/"]
 }
 
 test "files that another program changes during the scan are marked, and no others" {

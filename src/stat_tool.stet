@@ -1,5 +1,4 @@
-// Asks the `stat` program for the birth times of files that this one can't open: symbolic links,
-// pipes, sockets, devices, leased files and anything that the reviewer may not read.
+// Asks the `stat` program for birth times, which it can learn without opening a file.
 import exec
 import ./evidence { Birth, FileId, Sighting }
 import ./names

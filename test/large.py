@@ -1,6 +1,7 @@
 #!/usr/bin/env python3
 """Runs both commands on a wide folder, a deep one, and a file with many names."""
 import os
+import resource
 import subprocess
 
 PROGRAM = os.environ["PROGRAM"]
@@ -30,6 +31,7 @@ for _ in range(DEPTH):
     folder = below
 os.close(os.open("bottom", os.O_CREAT, dir_fd=folder))
 
+resource.setrlimit(resource.RLIMIT_NOFILE, (DEPTH // 2, DEPTH // 2))
 shown = run("show", "job")
 assert shown.returncode == 0, shown.stderr
 assert "altered" not in shown.stdout
@@ -37,8 +39,12 @@ assert "altered" not in shown.stdout
 rows = [line for line in shown.stdout.splitlines() if line.startswith("    2")]
 entries = 1 + (FILES + 999) // 1000 + FILES + LINKS + DEPTH + 1
 has_births = subprocess.check_output(["stat", "--format=%W", "job"]).strip() != b"0"
-for stamp in ["modified", "changed"] + ["born"] * has_births:
+for stamp in ["modified", "changed"]:
     assert sum(stamp in row for row in rows) == entries, stamp
+if has_births:
+    # Only the file at the bottom is out of stat's reach.
+    assert sum("born" in row for row in rows) == entries - 1
+    assert "/bottom has an unknown birth time" in shown.stdout
 
 asked = run("before", "job", "modified:hard7", f"changed:soft{LINKS - 1}")
 assert asked.returncode == 0, asked

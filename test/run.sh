@@ -101,7 +101,8 @@ mkdir reused
 touch reused/scratch reused/draft
 ln -s nowhere reused/link
 sleep 0.05
-printf '#!/bin/sh\ncd reused; rm scratch && : > result && mv draft final\n' > bin/stat
+changes='cd reused; rm scratch && : > result && mv draft final'
+printf '#!/bin/sh\n%s "$@"\n%s\n' "$(command -v stat)" "$changes" > bin/stat
 expect_exit 0 env PATH="$PWD/bin:$PATH" "$PROGRAM" show reused
 expect_no_text out 'scratch is also result'
 expect_no_text out 'draft is also final'
