@@ -1,12 +1,16 @@
 // Asks the `stat` program for birth times, which it can learn without opening a file.
 import exec
+import system
+import tasks
 import ./evidence { Birth, FileId, Sighting }
-import ./names
 import ./times { Instant }
 
 // Linux allows at least 128 KiB for a command's arguments and environment together.
 const batch_bytes = 64_000
 const pointer_bytes = 8
+
+const max_path_bytes = 4_095  // Linux refuses a longer path.
+const batches_at_once = 4
 
 // Answers are keyed by id and change time. `stat` goes by name, and by now the name may lead to
 // another file, even one with the same inode number.
@@ -16,22 +20,16 @@ type Answers = Map<(FileId, Instant), Birth>
 pub fn fill_in_births(folder: Path, edit sightings: [Sighting]) {
   claim evidence.differ_only_in_births(old sightings, sightings)
 
-  var answers = Answers(), batch = List<Path>(), bytes = 0
-  for sighting in sightings {
-    if sighting.birth is not :unavailable { continue }
+  top = exec.path_argument(folder)
+  replies = tasks.map(batches(top, sightings), max_tasks: batches_at_once, batch => {
+    ask(batch.map(index => "{top}/{sightings[index].name}"))
+  })
 
-    path = path_of(folder, sighting.name)
-    size = exec.path_argument(path).size + 1 + pointer_bytes
-    if bytes + size > batch_bytes {
-      ask(replace(edit batch, []), edit answers)
-      bytes = 0
-    }
-
-    batch.push(path)
-    bytes += size
+  var answers = Answers()
+  for reply in replies {
+    for (key, birth) in reply { answers[key] = birth }
   }
 
-  ask(batch, edit answers)
   for edit sighting in sightings {
     if answers.get((sighting.status.id, sighting.status.changed)) is some(birth) {
       sighting.birth = birth
@@ -39,16 +37,31 @@ pub fn fill_in_births(folder: Path, edit sightings: [Sighting]) {
   }
 }
 
-fn path_of(folder: Path, name: Str) -> Path {
-  if name == names.top { return "{folder}/." }
-  folder.inside(name) else panic("a walk gives only names inside its folder")
+// The positions of the sightings to ask about, in groups that each fit in a command.
+fn batches(top: Str, sightings: [Sighting]) -> List<List<Size>> {
+  var groups = List<List<Size>>(), room = 0
+  for index, sighting in sightings {
+    if sighting.birth is not :unavailable { continue }
+
+    path_bytes = system.raw_name_bytes("{top}/{sighting.name}").size
+    if path_bytes > max_path_bytes { continue }
+
+    size = path_bytes + 1 + pointer_bytes
+    if size > room {
+      groups.push([])
+      room = batch_bytes
+    }
+
+    groups[groups.size - 1].push(index)
+    room -= size
+  }
+
+  groups
 }
 
 // Without -L, `stat` describes a link and not its target. It exits with 1 if any path is gone, but
 // its answers for the others are still good.
-fn ask(paths: [Path], edit answers: Answers) {
-  if paths.is_empty() { return }
-
+fn ask(paths: [Text]) -> List<((FileId, Instant), Birth)> {
   command: Command = "stat --format=%d:%i:%.9Z:%.9W -- {exec.any_argument(paths)}"
   start = exec.Start {
     error: :discard,
@@ -57,9 +70,7 @@ fn ask(paths: [Path], edit answers: Answers) {
   }
 
   ran = exec.run(command, start, timeout: 1m) catch e { e.result }
-  for answer in ran.unchecked_output.utf8_lossy().lines() {
-    if parse_answer(answer) is some((key, birth)) { answers[key] = birth }
-  }
+  ran.unchecked_output.utf8_lossy().lines().filter_map(line => parse_answer(line))
 }
 
 fn parse_answer(answer: Str) -> ((FileId, Instant), Birth)? {

@@ -48,4 +48,15 @@ if has_births:
 
 asked = run("before", "job", "modified:hard7", f"changed:soft{LINKS - 1}")
 assert asked.returncode == 0, asked
-subprocess.run(["rm", "-r", "job"], check=True)
+
+# The longest path that stat takes has its birth time, and one that's a byte longer is a gap.
+stem = "edge" + ("/" + "d" * 199) * 20
+os.makedirs(stem)
+folder = os.open(stem, os.O_RDONLY)
+for letter, size in [("a", 4_095), ("b", 4_096)]:
+    os.close(os.open(letter * (size - len(stem) - 1), os.O_CREAT, dir_fd=folder))
+if has_births:
+    gaps = run("show", "edge").stdout
+    assert gaps.count("unknown birth time") == 1 and "b has an unknown birth time" in gaps
+
+subprocess.run(["rm", "-r", "job", "edge"], check=True)
