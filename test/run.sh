@@ -97,19 +97,25 @@ expect_text out "scratch wasn't found by the second look"
 expect_no_text out 'quiet  ['
 
 # On ext4 a new file gets the inode number of one that was just removed, but it's another file.
-mkdir reused
-touch reused/scratch reused/draft
-ln -s nowhere reused/link
-sleep 0.05
-changes='cd reused; rm scratch && : > result && mv draft final'
-printf '#!/bin/sh\n%s "$@"\n%s\n' "$(command -v stat)" "$changes" > bin/stat
-expect_exit 0 env PATH="$PWD/bin:$PATH" "$PROGRAM" show reused
-expect_no_text out 'scratch is also result'
-expect_no_text out 'draft is also final'
-if [ "$(birth_of job)" != - ]; then
-  expect_text out 'result was found only by the second look'
-  expect_text out "scratch wasn't found by the second look"
-fi
+# That holds even if the old one is gone before `stat` reaches it.
+answer="$(command -v stat) \"\$@\""
+changes='(cd reused; rm scratch && : > result && mv draft final)'
+for steps in "$answer; $changes" "$changes; $answer"; do
+  rm -rf reused
+  mkdir reused
+  touch reused/scratch reused/draft
+  ln -s nowhere reused/link
+  sleep 0.05
+  printf '#!/bin/sh\n%s\n' "$steps" > bin/stat
+  expect_exit 0 env PATH="$PWD/bin:$PATH" "$PROGRAM" show reused
+  expect_no_text out 'scratch is also result'
+  expect_no_text out 'draft is also final'
+  if [ "$(birth_of job)" != - ]; then
+    expect_text out 'result was found only by the second look'
+    expect_text out "scratch wasn't found by the second look"
+    expect_no_text out 'draft has an unknown birth time'
+  fi
+done
 
 expect_exit 2 "$PROGRAM" show missing
 expect_text err 'no such file or folder'
