@@ -29,6 +29,24 @@ test "an unknown birth time doesn't split a file, or hide one that was known" {
     == [0, 0, 0, 1]
 }
 
+// Each list says whether a file's birth time was known at each of its later sightings. It's known
+// at the first sighting of every file but the oldest, or nothing would show that it's a new file.
+test "files that have an inode in turn get a generation each, though birth times come and go" (
+  files: [List<Bool>; 3],
+) {
+  var sightings = List<Sighting>(), expected = List<Int>(), now: Instant = 1_001
+  for generation, later in files {
+    born = now
+    for is_known in [generation > 0] + later {
+      sightings.push(seen(7, :file, if is_known { :at(born) } else { :unavailable }, now))
+      expected.push(generation)
+      now += 10
+    }
+  }
+
+  expect generations(sightings) == expected
+}
+
 test "a birth time is remembered only until the file changes" {
   var register = Register(), sightings = [seen(7, :file, :at(1)), seen(8, :link, :unavailable)]
   register.identify(edit sightings)

@@ -13,6 +13,9 @@ STAT = shutil.which("stat")
 MAKERS = {"file": ": >", "link": "ln -s nowhere", "folder": "mkdir", "pipe": "mkfifo"}
 SEVERAL_NAMES = re.compile(r"^  ([a-z])\b.* (is also|was also seen as) ([a-z](?:, [a-z])*)\b", re.M)
 
+# What `stat` does when the first walk runs it.
+TIMINGS = {"prompt": "{answer}; {change}", "late": "{change}; {answer}", "silent": "{change}"}
+
 
 class Job:
     """Writes shell commands, and keeps track of which file each name then means."""
@@ -47,8 +50,8 @@ class Job:
         return {name for name, named in self.file_of.items() if named == file}
 
 
-def check(seed):
-    folder, job = f"job{seed}", Job(random.Random(seed))
+def check(seed, timing):
+    folder, job = f"{timing}{seed}", Job(random.Random(seed))
     os.mkdir(folder)
     subprocess.run(["sh", "-ec", job.steps(6, ["make", "make", "link"])], cwd=folder, check=True)
     os.symlink("nowhere", f"{folder}/_")  # Its birth time makes the first walk end by running stat.
@@ -56,8 +59,9 @@ def check(seed):
 
     changes = job.steps(8, ["make", "make", "remove", "remove", "rename", "link", "touch"])
     with open("bin/stat", "w") as stand_in:
-        stand_in.write(f'#!/bin/sh\n{STAT} "$@"\n')
-        stand_in.write(f"mkdir done{seed} || exit\ncd {folder}\n{changes}\n")  # only the first time
+        answer = f'{STAT} "$@"'
+        stand_in.write(f"#!/bin/sh\nmkdir {folder}.done || exec {answer}\n")
+        stand_in.write(TIMINGS[timing].format(answer=answer, change=f"(cd {folder}\n{changes})"))
     os.chmod("bin/stat", 0o755)
     after = [job.names(file) for file in range(len(job.kinds))]
     before += [set()] * (len(after) - len(before))
@@ -69,10 +73,15 @@ def check(seed):
     )
     story = f"seed {seed}\n{changes}\n{shown}"
 
+    # Only a file that was gone before stat could answer, and isn't a folder, has no birth time.
+    gone = [kind for kind, early, late in zip(job.kinds, before, after) if early and not late]
+    unknown = 0 if timing == "prompt" else sum(kind != "folder" for kind in gone)
+    assert shown.count("has an unknown birth time") == unknown, story
+
     # Each file has its own rows, and just its own names.
-    for stamp in ["born", "modified", "changed"]:
+    for stamp, missing in [("born", unknown), ("modified", 0), ("changed", 0)]:
         rows = re.findall(rf"^    \d\S+ \S+  [a-z, ]*{stamp}[a-z, ]*  [a-z]\b", shown, re.M)
-        assert len(rows) == len(files), f"{len(rows)} {stamp} for {len(files)} files in {story}"
+        assert len(rows) == len(files) - missing, f"{len(rows)} of {len(files)} {stamp} in {story}"
     several = SEVERAL_NAMES.findall(shown)
     listed = [(words, {first, *others.split(", ")}) for first, words, others in several]
     assert sorted(sorted(names) for _, names in listed) == sorted(
@@ -89,4 +98,5 @@ if subprocess.check_output([STAT, "--format=%W", "bin"]).strip() == b"0":
     print("This disk has no birth times, so files with one inode number can't be told apart.")
     sys.exit()
 for seed in range(60):
-    check(seed)
+    for timing in TIMINGS:
+        check(seed, timing)
