@@ -1,16 +1,17 @@
 // Tells apart files that had the same inode number during a scan. A disk may give a removed file's
 // number to the very next one, as ext4 does.
 import system { FileKind }
+import ./clocks
 import ./evidence { Birth, FileId, Sighting, Status }
 import ./times { Instant }
 
 // What has been seen of one file. `birth` was learned when its change time was `changed`.
 data Owner { kind: FileKind, changed: Instant, birth: Birth }
 
-// The files that the scan has come across so far.
-pub type Register { owners: Map<FileId, Owner> }
+// The files that the scan has come across since it `started`.
+pub type Register { started: Instant, owners: Map<FileId, Owner> }
 
-pub fn Register.new() -> Register { Register { owners: Map() } }
+pub fn Register.new(started: Instant) -> Register { Register { started, owners: Map() } }
 
 // A file that hasn't changed since it was seen needn't be asked for its birth time again.
 pub fn Register.known_birth(self, status: Status) -> Birth? {
@@ -29,7 +30,8 @@ pub spec fn Register.has(self, seen: Sighting) -> Bool {
     and if seen.birth is :at(_) { owner.birth == seen.birth }
 }
 
-// Gives each sighting the first generation of its inode number that it could be of.
+// Gives each sighting the latest generation of its inode number that it could be of. They have to
+// come in the order that they were seen.
 pub fn Register.identify(edit self, edit sightings: [Sighting]) {
   claim every seen in sightings { @has(seen) }
   claim every seen: Sighting {
@@ -40,11 +42,13 @@ pub fn Register.identify(edit self, edit sightings: [Sighting]) {
 }
 
 fn Register.enter(edit self, status: Status, birth: Birth) -> FileId {
-  var id = status.id
-  while @owners.get(id) is some(owner) and owner.is_other_than(status.kind, birth) {
-    id.generation += 1
+  var next = status.id, latest: FileId? = none
+  while @owners.get(next) is some(owner) {
+    if not owner.is_other_than(status, birth, @started) { latest = next }
+    next.generation += 1
   }
 
+  id = latest else next
   if birth is :at(_) or @owners.get(id)?.birth is not some(:at(_)) {
     @owners[id] = Owner { kind: status.kind, changed: status.changed, birth }
   }
@@ -52,6 +56,13 @@ fn Register.enter(edit self, status: Status, birth: Birth) -> FileId {
   id
 }
 
-fn Owner.is_other_than(self, kind: FileKind, birth: Birth) -> Bool {
-  kind != @kind or (birth is :at(_) and @birth is :at(_) and birth != @birth)
+fn Owner.is_other_than(self, status: Status, birth: Birth, started: Instant) -> Bool {
+  if status.kind != @kind { return true }
+
+  :at(born) = birth else return false
+  if @birth is :at(own) { return born != own }
+
+  // Failing that, a file is new if it was born after this one's last change. An old file's times
+  // may be out of order too, so the birth has to be one that took place during the scan.
+  born >= @changed + clocks.grid_of([@changed]).nanos and started <= born <= status.changed
 }

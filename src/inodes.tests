@@ -8,7 +8,7 @@ fn seen(inode: Int, kind: FileKind, birth: Birth, changed: Instant = 9) -> Sight
 }
 
 fn generations(take sightings: List<Sighting>) -> List<Int> {
-  var register = Register()
+  var register = Register(started: 1_000)
   register.identify(edit sightings)
   sightings.map(sighting => sighting.status.id.generation)
 }
@@ -27,6 +27,18 @@ test "an unknown birth time doesn't split a file, or hide one that was known" {
   unknown = seen(7, :file, each(Birth.unavailable, Birth.not_recorded))
   expect generations([unknown, seen(7, :file, :at(1)), unknown, seen(7, :file, :at(2))])
     == [0, 0, 0, 1]
+}
+
+test "a file that was changed before it was born isn't split when its birth time turns up" {
+  first = seen(7, :file, :unavailable, changed: 9)
+  expect generations([first, seen(7, :file, :at(500), changed: 1_001)]) == [0, 0]
+  expect generations([first, seen(7, :file, :at(5_000), changed: each(9, 1_001))]) == [0, 0]
+}
+
+test "a file whose change time was rounded down to before its birth isn't split" {
+  first = seen(7, :file, :unavailable, changed: 2 * times.second)
+  later = seen(7, :file, :at(3 * times.second), changed: 4 * times.second)
+  expect generations([first, later]) == [0, 0]
 }
 
 // Each list says whether a file's birth time was known at each of its later sightings. It's known
@@ -48,7 +60,8 @@ test "files that have an inode in turn get a generation each, though birth times
 }
 
 test "a birth time is remembered only until the file changes" {
-  var register = Register(), sightings = [seen(7, :file, :at(1)), seen(8, :link, :unavailable)]
+  var register = Register(started: 1_000)
+  var sightings = [seen(7, :file, :at(1)), seen(8, :link, :unavailable)]
   register.identify(edit sightings)
   expect register.known_birth(sightings[0].status) == :at(1)
   expect register.known_birth(sightings[1].status) is none

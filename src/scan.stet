@@ -43,7 +43,7 @@ pub fn scan(folder: Path) -> Evidence {
   // Timestamps lag. Without this pause, a change during the first look could be dated before it.
   if tasks.sleep(longest_lag) is not :woke { fail io.error(folder, :canceled) }
 
-  var register = Register()
+  var register = Register(started)
   var first = look(folder, top, edit register)
   var second = look(folder, top, edit register)
 
