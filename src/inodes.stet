@@ -5,23 +5,13 @@ import ./clocks
 import ./evidence { Birth, FileId, Sighting, Status }
 import ./times { Instant }
 
-// What has been seen of one file. `birth` was learned when its change time was `changed`.
+// What has been seen of one file.
 data Owner { kind: FileKind, changed: Instant, birth: Birth }
 
 // The files that the scan has come across since it `started`.
 pub type Register { started: Instant, owners: Map<FileId, Owner> }
 
 pub fn Register.new(started: Instant) -> Register { Register { started, owners: Map() } }
-
-// A file that hasn't changed since it was seen needn't be asked for its birth time again.
-pub fn Register.known_birth(self, status: Status) -> Birth? {
-  owner = try @owners.get(status.id)
-  if owner.changed == status.changed and owner.birth is not :unavailable {
-    owner.birth
-  } else {
-    none
-  }
-}
 
 // Whether the register has this sighting's kind, and any birth time, under its id.
 pub spec fn Register.has(self, seen: Sighting) -> Bool {

@@ -58,12 +58,3 @@ test "files that have an inode in turn get a generation each, though birth times
 
   expect generations(sightings) == expected
 }
-
-test "a birth time is remembered only until the file changes" {
-  var register = Register(started: 1_000)
-  var sightings = [seen(7, :file, :at(1)), seen(8, :link, :unavailable)]
-  register.identify(edit sightings)
-  expect register.known_birth(sightings[0].status) == :at(1)
-  expect register.known_birth(sightings[1].status) is none
-  expect register.known_birth(seen(7, :file, :unavailable, changed: 10).status) is none
-}

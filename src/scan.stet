@@ -2,8 +2,9 @@
 import io
 import system { FileTime }
 import tasks
+import ./births { Births, Reading }
 import ./clocks { Tick }
-import ./evidence { Evidence, Period, Sighting }
+import ./evidence { Evidence, Period }
 import ./inodes { Register }
 import ./looks
 import ./stat_tool
@@ -22,9 +23,9 @@ pub fn scan(folder: Path) -> Evidence {
 
   // It has every name that either walk found it under, and is marked if it didn't hold still.
   claim if succeeds {
-    every look returned seen {
-      looks.hides_nothing(result.files, seen.sightings, result.period)
-    }
+    last look_twice returned (earlier, later)
+      and looks.hides_nothing(result.files, earlier.sightings, result.period)
+      and looks.hides_nothing(result.files, later.sightings, result.period)
   }
 
   // Nothing is added or marked once the walks have been combined.
@@ -32,9 +33,8 @@ pub fn scan(folder: Path) -> Evidence {
 
   // Whatever either walk couldn't read is listed.
   claim if succeeds {
-    every look returned seen {
-      every unread in seen.unread { result.unread.has(unread) }
-    }
+    last look_twice returned (earlier, later)
+      and every unread in earlier.unread + later.unread { result.unread.has(unread) }
   }
 
   started = now()
@@ -43,10 +43,7 @@ pub fn scan(folder: Path) -> Evidence {
   // Timestamps lag. Without this pause, a change during the first look could be dated before it.
   if tasks.sleep(longest_lag) is not :woke { fail io.error(folder, :canceled) }
 
-  var register = Register(started)
-  var first = look(folder, top, edit register)
-  var second = look(folder, top, edit register)
-
+  var (first, second) = look_twice(folder, top, started)
   period = Period { started, ended: now() }
   spec (one, two) = (first.sightings, second.sightings)
   files = looks.combine(take first.sightings, take second.sightings, period)
@@ -56,20 +53,37 @@ pub fn scan(folder: Path) -> Evidence {
 
 fn now() -> Instant { times.of_file_time(FileTime.of(Clock.now())) }
 
-// `top` is the open `folder`.
-fn look(folder: Path, top: io.Folder, edit register: Register) -> Look {
+// `top` is the open `folder`. A birth time that either walk learns may serve both, so the files are
+// told apart only after the second.
+fn look_twice(folder: Path, top: io.Folder, started: Instant) -> (Look, Look) {
   claim if succeeds {
-    (every seen in result.sightings { register.has(seen) }) and every seen: Sighting {
-      if (old register).has(seen) { register.has(seen) }
+    both = result.0.sightings + result.1.sightings
+    every one in both, other in both {
+      if one.status.id == other.status.id { evidence.could_be_one_file(one, other) }
     }
   }
 
-  var seen = walks.walk(top)
-  for edit sighting in seen.sightings {
-    if register.known_birth(sighting.status) is some(birth) { sighting.birth = birth }
+  var known = Births()
+  var first = look(folder, top, edit known)
+  var second = look(folder, top, edit known)
+  known.fill_in(edit first.sightings)
+  known.fill_in(edit second.sightings)
+
+  var register = Register(started)
+  register.identify(edit first.sightings)
+  register.identify(edit second.sightings)
+  (first, second)
+}
+
+fn look(folder: Path, top: io.Folder, edit known: Births) -> Look {
+  seen = walks.walk(top)
+  for sighting in seen.sightings {
+    if sighting.birth is :unavailable { continue }
+
+    reading = Reading { birth: sighting.birth, changed: sighting.status.changed }
+    known.record(sighting.status.id, reading)
   }
 
-  stat_tool.fill_in_births(folder, edit seen.sightings)
-  register.identify(edit seen.sightings)
+  stat_tool.learn_births(folder, seen.sightings, edit known)
   seen
 }

@@ -2,7 +2,8 @@
 import exec
 import system
 import tasks
-import ./evidence { Birth, FileId, Sighting }
+import ./births { Births, Reading }
+import ./evidence { FileId, Sighting }
 import ./times { Instant }
 
 // Linux allows at least 128 KiB for a command's arguments and environment together.
@@ -12,36 +13,25 @@ const pointer_bytes = 8
 const max_path_bytes = 4_095  // Linux refuses a longer path.
 const batches_at_once = 4
 
-// Answers are keyed by id and change time. `stat` goes by name, and by now the name may lead to
-// another file, even one with the same inode number.
-type Answers = Map<(FileId, Instant), Birth>
-
-// A birth time stays unavailable if `stat` is missing, or has no answer for that file.
-pub fn fill_in_births(folder: Path, edit sightings: [Sighting]) {
-  claim evidence.differ_only_in_births(old sightings, sightings)
-
+// Asks about the sightings that `known` has nothing current for. Learns nothing if `stat` is
+// missing. It goes by name, and by now a name may lead to another file, so each answer says which
+// file it's about.
+pub fn learn_births(folder: Path, sightings: [Sighting], edit known: Births) {
   top = exec.path_argument(folder)
-  replies = tasks.map(batches(top, sightings), max_tasks: batches_at_once, batch => {
+  replies = tasks.map(batches(top, sightings, known), max_tasks: batches_at_once, batch => {
     ask(batch.map(index => "{top}/{sightings[index].name}"))
   })
 
-  var answers = Answers()
   for reply in replies {
-    for (key, birth) in reply { answers[key] = birth }
-  }
-
-  for edit sighting in sightings {
-    if answers.get((sighting.status.id, sighting.status.changed)) is some(birth) {
-      sighting.birth = birth
-    }
+    for (id, reading) in reply { known.record(id, reading) }
   }
 }
 
 // The positions of the sightings to ask about, in groups that each fit in a command.
-fn batches(top: Str, sightings: [Sighting]) -> List<List<Size>> {
+fn batches(top: Str, sightings: [Sighting], known: Births) -> List<List<Size>> {
   var groups = List<List<Size>>(), room = 0
   for index, sighting in sightings {
-    if sighting.birth is not :unavailable { continue }
+    if known.is_current(sighting.status) { continue }
 
     path_bytes = system.raw_name_bytes("{top}/{sighting.name}").size
     if path_bytes > max_path_bytes { continue }
@@ -61,7 +51,7 @@ fn batches(top: Str, sightings: [Sighting]) -> List<List<Size>> {
 
 // Without -L, `stat` describes a link and not its target. It exits with 1 if any path is gone, but
 // its answers for the others are still good.
-fn ask(paths: [Text]) -> List<((FileId, Instant), Birth)> {
+fn ask(paths: [Text]) -> List<(FileId, Reading)> {
   command: Command = "stat --format=%d:%i:%.9Z:%.9W -- {exec.any_argument(paths)}"
   start = exec.Start {
     error: :discard,
@@ -73,12 +63,13 @@ fn ask(paths: [Text]) -> List<((FileId, Instant), Birth)> {
   ran.unchecked_output.utf8_lossy().lines().filter_map(line => parse_answer(line))
 }
 
-fn parse_answer(answer: Str) -> ((FileId, Instant), Birth)? {
+fn parse_answer(answer: Str) -> (FileId, Reading)? {
   [device, inode, changed, born] = answer.split(':').list() else return none
 
   // The system's numbers are unsigned, and Metadata keeps their bits in an Int.
   id = FileId { device: Int.wrap(try device.to_u64()), inode: Int.wrap(try inode.to_u64()) }
-  ((id, try parse_time(changed)), evidence.birth_from(try parse_time(born)))
+  birth = evidence.birth_from(try parse_time(born))
+  (id, Reading { birth, changed: try parse_time(changed) })
 }
 
 // Reads seconds with exactly nine decimal places, so an answer that was cut short is refused.

@@ -1,7 +1,7 @@
 import exec { Exec, FakeExec, FakeStreams, Script, Scripts }
 import net { Net }
 import unix { FakeProcess, Process }
-import ./evidence { Status }
+import ./evidence { Birth, Status }
 
 with Exec, Scripts = FakeExec.new(), Net = FakeStreams.new(), Process = FakeProcess.new()
 
@@ -13,8 +13,9 @@ fn link(inode: Int) -> Sighting {
   }
 }
 
-fn births_of(take sightings: List<Sighting>) -> List<Birth> {
-  fill_in_births("job", edit sightings)
+fn births_of(take sightings: List<Sighting>, take known: Births = Births()) -> List<Birth> {
+  learn_births("job", sightings, edit known)
+  known.fill_in(edit sightings)
   sightings.map(sighting => sighting.birth)
 }
 
@@ -45,7 +46,9 @@ test "births stay unknown if stat is missing or hangs" {
 }
 
 test "stat isn't run if the system has answered" {
-  expect births_of([Sighting { ..link(1), birth: :not_recorded }]) == [:not_recorded]
+  var known = Births()
+  known.record(link(1).status.id, Reading { birth: :not_recorded, changed: 9 })
+  expect births_of([link(1)], known) == [:not_recorded]
   expect Exec.calls.is_empty()
 }
 

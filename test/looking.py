@@ -75,3 +75,5 @@ for report in reports:
     assert "altered" not in report.stdout
     assert not any("quiet" in row and "during" in row for row in report.stdout.splitlines())
 assert any("log  [changed during the scan]" in report.stdout for report in reports)
+if subprocess.check_output(["stat", "--format=%W", "busy"]).strip() != b"0":
+    assert not any("log has an unknown birth time" in report.stdout for report in reports)
