@@ -34,6 +34,10 @@ pub fn Register.identify(edit self, edit sightings: [Sighting]) {
 fn Register.enter(edit self, status: Status, birth: Birth) -> FileId {
   var next = status.id, latest: FileId? = none
   while @owners.get(next) is some(owner) {
+    invariant if latest is some(id) {
+      @owners.get(id) is some(same) and not same.is_other_than(status, birth, @started)
+    }
+
     if not owner.is_other_than(status, birth, @started) { latest = next }
     next.generation += 1
   }
