@@ -30,6 +30,15 @@ pub spec fn differ_only_in_births(one: [Sighting], other: [Sighting]) -> Bool {
   }
 }
 
+// Whether `told` is what a walk came across, apart from birth times and generations.
+pub spec fn is_faithful(told: [Sighting], walk: [Sighting]) -> Bool {
+  told.size == walk.size and every index, seen in walk {
+    status = told[index].status
+    id = FileId { ..seen.status.id, generation: status.id.generation }
+    told[index].name == seen.name and status == Status { ..seen.status, id }
+  }
+}
+
 // A file keeps its kind and its birth time for life.
 pub spec fn could_be_one_file(one: Sighting, other: Sighting) -> Bool {
   one.status.kind == other.status.kind

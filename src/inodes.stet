@@ -23,6 +23,7 @@ pub spec fn Register.has(self, seen: Sighting) -> Bool {
 // Gives each sighting the latest generation of its inode number that it could be of. They have to
 // come in the order that they were seen.
 pub fn Register.identify(edit self, edit sightings: [Sighting]) {
+  claim evidence.is_faithful(sightings, old sightings)
   claim every seen in sightings { @has(seen) }
   claim every seen: Sighting {
     if (old self).has(seen) { @has(seen) }
@@ -35,7 +36,9 @@ fn Register.enter(edit self, status: Status, birth: Birth) -> FileId {
   var next = status.id, latest: FileId? = none
   while @owners.get(next) is some(owner) {
     invariant if latest is some(id) {
-      @owners.get(id) is some(same) and not same.is_other_than(status, birth, @started)
+      (id.device, id.inode) == (status.id.device, status.id.inode)
+        and @owners.get(id) is some(same)
+        and not same.is_other_than(status, birth, @started)
     }
 
     if not owner.is_other_than(status, birth, @started) { latest = next }

@@ -33,8 +33,9 @@ pub fn scan(folder: Path) -> Evidence {
 
   // Whatever either walk couldn't read is listed.
   claim if succeeds {
-    last look_twice returned (earlier, later)
-      and every unread in earlier.unread + later.unread { result.unread.has(unread) }
+    every look returned seen {
+      every unread in seen.unread { result.unread.has(unread) }
+    }
   }
 
   started = now()
@@ -56,6 +57,15 @@ fn now() -> Instant { times.of_file_time(FileTime.of(Clock.now())) }
 // `top` is the open `folder`. A birth time that either walk learns may serve both, so the files are
 // told apart only after the second.
 fn look_twice(folder: Path, top: io.Folder, started: Instant) -> (Look, Look) {
+  // Neither walk's findings are lost.
+  claim if succeeds {
+    every look returned seen {
+      evidence.is_faithful(result.0.sightings, seen.sightings)
+        or evidence.is_faithful(result.1.sightings, seen.sightings)
+    }
+  }
+
+  // Sightings that are known to be of different files get different ids.
   claim if succeeds {
     both = result.0.sightings + result.1.sightings
     every one in both, other in both {
