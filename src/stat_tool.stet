@@ -1,7 +1,7 @@
 // Asks the `stat` program for birth times, which it can learn without opening a file.
+import cores
 import exec
 import system
-import tasks
 import ./births { Births, Reading }
 import ./evidence { FileId, Sighting }
 import ./times { Instant }
@@ -18,8 +18,12 @@ const batches_at_once = 4
 // file it's about.
 pub fn learn_births(folder: Path, sightings: [Sighting], edit known: Births) {
   top = exec.path_argument(folder)
-  replies = tasks.map(batches(top, sightings, known), max_tasks: batches_at_once, batch => {
-    ask(batch.map(index => "{top}/{sightings[index].name}"))
+  all = batches(top, sightings, known)
+  if all.is_empty() { return }
+
+  shares = all.chunks(all.size.ceil_div(batches_at_once)).list()
+  replies = cores.map(shares, share => {
+    share.flat_map(batch => ask(batch.map(index => "{top}/{sightings[index].name}")))
   })
 
   for reply in replies {
