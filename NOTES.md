@@ -1,23 +1,7 @@
 # Notes
 
 ## Open questions
-- **Does "modified" mean the last change to the contents?** Linux doesn't record that for mapped
-  files or long writes (README.md), so `before` can say yes about a file that was still being
-  written later. The times can't show which files those are. The alternative is a caution on every
-  answer that puts a modification first.
-- **Should a caution change the exit code?** A yes exits with 0 even if it comes with a note that
-  the time may have been set, that a clock went back, or that the disks differ, so a script misses
-  the note. Exiting with 3 would also give up on every file that was renamed after its last write.
-- **Should the margins trust the estimated tick at all?** SPEC.md asks for an estimate, so they do.
-  But on a kernel that mixes fine and coarse readings, no set of times rules out a coarser tick for
-  certain, and rules 2 and 3 rest on it. Never going below 10 ms would be certain on Linux, at the
-  price of tying all times within 20 ms, where a 4 ms tick now ties those within 8 ms.
-- **Are access times "under review"?** SPEC.md names modification, change and birth times, so they
-  aren't collected. Listing a folder may update that folder's access time, as `ls` would.
-- **Is a forged time that fits between birth and last change "altered"?** No: a write and a later
-  chmod leave the same times.
-- **Is a time in the future "altered"?** Not by itself: a file server with a steady clock that runs
-  ahead of the reviewer's would produce it. It's pointed out as doubtful.
+None.
 
 ## Rules that must always hold
 1. Looking at my folder never breaks another program's lease on a file, whenever it was taken, and
@@ -27,12 +11,20 @@
 3. A time is called altered only when ordinary writing with a steady clock couldn't have produced
    it, and I'm shown the times that say so.
 4. A birth time that nobody supplied stays unknown. No other time stands in for it.
-5. Each file appears once, however many hard links it has, and no symbolic link is followed.
+5. Each file appears once, however many hard links it has, and even if its birth time could be had
+   at one moment of the scan and not at another. Files that are known to differ are never shown as
+   one, and no symbolic link is followed.
 6. A file that changes during the scan is marked, and whatever couldn't be read is listed.
 7. I never get a plain yes or no that rests on a time that can't be taken at face value.
 8. A name that's printed can be pasted into bash, and means exactly that file.
 
 ## Other rules
+- "Modified" means the last write that Linux dated. Mapped and long writes get no caution.
+- A caution doesn't change the exit code.
+- The margins trust the estimated tick.
+- Access times aren't under review.
+- A set time that fits between birth and last change isn't altered.
+- A time in the future is doubtful, and isn't altered for that alone.
 - FOLDER itself may be a symbolic link, since the reviewer named it. Other disks that are mounted
   inside it are walked, and each has its own clock estimate.
 - The tick is looked for in birth and change times. One under 10 ms is believed only if half of the
@@ -43,6 +35,10 @@
 - When a modification time contradicts another, it's the modification time that's marked.
 - A file that changed during the scan is shown as it was first seen, and is never called altered.
   Its other names aren't called hard links, since it may have been renamed.
+- A birth time that's learned later in the scan counts for an earlier sighting of the same inode
+  number, if that sighting's change time is no earlier than the birth. A file that was born during
+  the scan, after that change time, is another file.
+- A folder that's replaced by something else just as the walk reaches it is listed as unread.
 - On a disk that stores whole seconds, a file that changed in the second that the scan began in is
   marked as changed during the scan. On a grid of 2 s, so is one whose change time is up to 2 s
   before the scan or after it.
