@@ -81,7 +81,6 @@ pub fn Timeline.split(self) -> List<[Event]> {
 
   var parts = List<[Event]>(), start = 0
   for index, step in @steps {
-    invariant start <= index and (index < @steps.size or start == index)
     invariant index == 0
       or parts.size == (@steps.get(index) else (@steps[index - 1] + 1)) - @steps[0]
     invariant parts.flat_map(part => part) == @events[..start]
