@@ -1,13 +1,18 @@
 # Notes
 
 ## Open questions
-None.
+- Narrowing can leave out the middle of a chain, so that no two of the step's remaining rows are
+  tied. Is that still a "chain"? For now it is: the heading says how close rows must be to be in
+  either order, which stays true.
+- When rows are left out of two neighboring steps, is "no event survives" measured between the rows
+  shown? For now it's the full report's line, since a longer silence would deny events that exist.
 
 ## Rules that must always hold
 1. Looking at my folder never breaks another program's lease on a file, whenever it was taken, and
    never changes a modification, change or birth time. No regular file in it is ever opened: I'd
    rather lose a birth time.
-2. I'm never told that one event came before another when they're too close to separate.
+2. I'm never told that one event came before another when they're too close to separate. An event
+   and a moment that are too close to separate are never put in order either.
 3. A time is called altered only when ordinary writing with a steady clock couldn't have produced
    it, and I'm shown the times that say so.
 4. A birth time that nobody supplied stays unknown. No other time stands in for it.
@@ -17,6 +22,9 @@ None.
 6. A file that changes during the scan is marked, and whatever couldn't be read is listed.
 7. I never get a plain yes or no that rests on a time that can't be taken at face value.
 8. A name that's printed can be pasted into bash, and means exactly that file.
+9. Narrowing never hides an event of a file I asked for that, at face value, could have happened
+   within my bounds.
+10. Each event is either counted as left out, or shown with the full report's step, time and mark.
 
 ## Other rules
 - "Modified" means the last write that Linux dated. Mapped and long writes get no caution.
@@ -48,3 +56,15 @@ None.
   each byte: control characters, direction marks, bytes that aren't UTF-8, Unicode's white space
   other than the plain space, and its default ignorable code points.
 - A time outside the years 0 to 9999 is written as `@` and its seconds since 1970.
+- A moment's `T` and `Z` are capitals, and its year is any four digits, including 0000.
+- The note about the log's clock comes with every answer about a moment, even "can't tell". The
+  distance to a moment is measured to its nearer end.
+- A span may be zero, and has no upper limit.
+- The NAME of `--only` or `--skip` is read like an event's: `./out/` is `out`, `.` is the whole
+  folder, and an empty or absolute one is an error. One whose status couldn't be read isn't found.
+- A bound may be an event of a file that's left out.
+- A narrowed report calls a file by its first name that passes in every section but the clock's,
+  which is the full report's. Its other names are all listed, even those that don't pass.
+- A file with any row shown gets all of its oddities, even one about a time that's left out.
+- "Every birth time is unknown" is said of the whole folder, however the report is narrowed.
+- Any option brings the `Left out:` line, even if nothing is. Its "in doubt" counts those left out.
