@@ -1,15 +1,18 @@
 // Words the answer to a reviewer's question, with the evidence for it.
 import ./evidence { File }
+import ./moments
 import ./names
-import ./questions { Answer, Caution, Order, Subject, Verdict }
+import ./questions { Answer, Caution, Order, Verdict }
 import ./report
-import ./review { Event, Review }
-import ./times
+import ./review { Review }
+import ./times { Instant }
+import ./whens { Dated, When }
+import ./windows { Window }
 
-pub fn describe(review: Review, first: Subject, second: Subject, answer: Answer) -> List<Text> {
+pub fn describe(review: Review, first: When, second: When, answer: Answer) -> List<Text> {
   var lines: List<Text> = [headline(answer.verdict)]
-  lines.append(describe_event(review, first, answer.first))
-  lines.append(describe_event(review, second, answer.second))
+  lines.append(describe_side(review, first, answer.first))
+  lines.append(describe_side(review, second, answer.second))
   if (answer.first, answer.second) is (some(a), some(b)) and answer.verdict != :same_event {
     lines.push(describe_distance(a, b))
   }
@@ -35,9 +38,14 @@ table describe_order(order: Order) -> Str {
   :tied    => "the two events are too close to separate"
 }
 
-fn describe_event(review: Review, subject: Subject, known: Event?) -> List<Text> {
+fn describe_side(review: Review, when: When, known: Dated?) -> List<Text> {
+  subject = match when {
+    :event(named) => named
+    :moment(stretch) => return ["  {stretch.show()}  the moment, in UTC"]
+  }
+
   what = "{subject.stamp.name.pad_end(8)}  {names.show(subject.name)}"
-  event = known else return ["  {"unknown".pad_end(times.show(0).size)}  {what}"]
+  some(:event(event)) = known else return ["  {"unknown".pad_end(times.show(0).size)}  {what}"]
   row = "  {times.show(event.at)}  {what}"
   doubt = event.doubt else return [row]
 
@@ -56,7 +64,27 @@ fn describe_disturbance(file: File) -> List<Text> {
   if report.other_names(file) is some(others) { [how, others] } else { [how] }
 }
 
-fn describe_distance(first: Event, second: Event) -> Text {
+// A time as it's written, and when what it dates may really have happened.
+data Point { at: Instant, window: Window }
+
+// A moment has no margin of its own, and is measured from its nearest point to the other side.
+fn point_of(side: Dated, other: Dated) -> Point {
+  match (side, other) {
+    (:event(event), _) => Point { at: event.at, window: event.window }
+    (:moment(stretch), :event(event)) => {
+      at = event.at.clamp(stretch.first, stretch.last)
+      Point { at, window: Window { earliest: at, latest: at } }
+    }
+    (:moment(_), :moment(_)) => panic("a question has an event")
+  }
+}
+
+fn describe_distance(one: Dated, other: Dated) -> Text {
+  (first, second) = (point_of(one, other), point_of(other, one))
+  if first.at == second.at and (one is :moment(_) or other is :moment(_)) {
+    return "The event's time is within the moment."
+  }
+
   (early, late) = if first.at <= second.at { (first, second) } else { (second, first) }
   margin = (early.window.latest - early.at) + (late.at - late.window.earliest)
   distance = late.at - early.at
@@ -75,6 +103,7 @@ fn describe_caution(review: Review, caution: Caution) -> Text {
   files = review.found.files
   match caution {
     :different_disks => "the files are on different disks, whose clocks may not have agreed."
+    :log_clock => moments.clock_caution
     :clock_went_back(index) => "{report.label(files[index])} was changed before it was born, so the clock may have been set back."
     :may_date_a_copy(index) => "{report.label(files[index])} was modified before it was born, so its other times may be a copy's."
     :may_have_been_set(index) => "{report.label(files[index])} was changed later on. A rename or a chmod does that, but so does setting its time."

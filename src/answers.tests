@@ -10,7 +10,7 @@ fn answer_to(first: Str, second: Str) -> Text {
     File { ..file("busy", night, night, night), disturbance: :names_differ },
     File { ..file("old", none, night, night), other_names: ["new"], disturbance: :names_differ },
   ])
-  (some(one), some(other)) = (Subject.parse(first), Subject.parse(second)) else panic("a typo")
+  (some(one), some(other)) = (When.parse(first), When.parse(second)) else panic("a typo")
   describe(review, one, other, questions.ask(review, one, other)).join("\n")
 }
 
@@ -69,10 +69,31 @@ test "a time that was seen under another name says so" {
   )
 }
 
+test "a moment is shown in UTC, with a note about the log's clock" {
+  expect answer_to("born:in", "at:2027-01-05 03:00:02,5+0100") == """
+    Yes: the first event came before the second.
+      2027-01-05 02:00:00.123456789  born      in
+      2027-01-05 02:00:02.500000000 through 2027-01-05 02:00:02.599999999  the moment, in UTC
+    They're 2.3 s apart, and it takes more than 20 ms to separate them.
+    Note: the log's clock may differ from the disk's.
+    """
+}
+
+test "the distance to a moment is to its nearer end" {
+  (clock, expected) = each(
+    ("01:59:59", "They're 123.4 ms apart, and it takes more than 0 ns to separate them."),
+    ("02:00:00", "The event's time is within the moment."),
+    ("02:00:00.13", "They're 6.5 ms apart, and it takes more than 20 ms to separate them."),
+  )
+  expect answer_to("born:in", "at:2027-01-05T{clock}Z").lines()[3] == expected
+  expect answer_to("at:2027-01-05T{clock}Z", "born:in").lines()[3] == expected
+}
+
 // The answer about two files that were modified this far apart.
 fn answer_for_gap(start: times.Instant, nanos: Int) -> List<Text> {
   review = review_of([file("a", none, start, start), file("b", none, start + nanos, start + nanos)])
-  (one, other) = (Subject { stamp: :modified, name: "a" }, Subject { stamp: :modified, name: "b" })
+  one = When.event(whens.Subject { stamp: :modified, name: "a" })
+  other = When.event(whens.Subject { stamp: :modified, name: "b" })
   describe(review, one, other, questions.ask(review, one, other))
 }
 

@@ -7,10 +7,11 @@ import system
 import unix { FileInfo }
 import ./answers
 import ./names
-import ./questions { Subject, Verdict }
+import ./questions { Verdict }
 import ./report
 import ./review { Review }
 import ./scan
+import ./whens { When }
 
 // Looking changes nothing: the program only reads, apart from running the one `stat` command that
 // package.stet allows.
@@ -30,10 +31,12 @@ claim never uses files except [
 // Reconstructs the order of events in a failed job's folder from its files' timestamps.
 //
 // An event is born:NAME, modified:NAME or changed:NAME, where NAME is a path inside FOLDER.
+// A moment from a log is written at:2027-01-06T03:15:07.250+01:00, and needs its zone.
 // `before` exits with 0 for yes, 1 for no, and 3 for a tie or if the evidence can't tell.
 type Command =
   | show(folder: cli.File)  // lay out the timeline, with its oddities and gaps
-  | before(folder: cli.File, first: Text, second: Text)  // ask whether one event preceded another
+  // ask whether one event preceded another, or a moment
+  | before(folder: cli.File, first: Text, second: Text)
 
 Command is cli.Cli
 
@@ -67,8 +70,8 @@ fn before(folder: Path, first_typed: Str, second_typed: Str) -> u8 {
   // The question that's asked is the one that was typed.
   claim before questions.ask(review, first, second) {
     is_review_of(folder, review)
-      and Subject.parse(first_typed) == some(first)
-      and Subject.parse(second_typed) == some(second)
+      and When.parse(first_typed) == some(first)
+      and When.parse(second_typed) == some(second)
   }
 
   // The answer that's printed is the one to that question, and so is the exit code.
@@ -86,10 +89,11 @@ fn before(folder: Path, first_typed: Str, second_typed: Str) -> u8 {
       }
   }
 
-  (some(first), some(second)) = (Subject.parse(first_typed), Subject.parse(second_typed))
-    else return complain(
-      "an event is born:NAME, modified:NAME or changed:NAME, with a NAME inside the folder"
-    )
+  first = When.parse(first_typed) else return complain(describe_malformed(first_typed))
+  second = When.parse(second_typed) else return complain(describe_malformed(second_typed))
+  if first is :moment(_) and second is :moment(_) {
+    return complain("only one of FIRST and SECOND may be a moment")
+  }
 
   review = Review(scan.scan(folder))
   answer = questions.ask(review, first, second) catch missing {
@@ -106,6 +110,15 @@ fn before(folder: Path, first_typed: Str, second_typed: Str) -> u8 {
     add => for line in answers.describe(review, first, second, answer) { add("{line}\n") }
   )
   exit_code(answer.verdict)
+}
+
+fn describe_malformed(typed: Str) -> Text {
+  if not typed.starts_with(whens.moment_prefix) {
+    return "an event is born:NAME, modified:NAME or changed:NAME, with a NAME inside the folder"
+  }
+
+  "{names.show(typed)}: a moment is a real date and time with a zone, such as"
+    + " at:2027-01-06T03:15:07.250+01:00"
 }
 
 fn complain(message: Str) -> u8 {

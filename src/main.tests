@@ -17,6 +17,12 @@ fn with_job(scene: fn()) {
   )
 }
 
+fn expect_refusal(command: Str, culprit: Str) {
+  refusal = run_command(command)
+  expect refusal.exit_code == 2 and refusal.stdout == ""
+  expect refusal.stderr.contains(culprit)
+}
+
 test "every file and folder is on the timeline" {
   with_job(() => {
     shown = run_command("show job")
@@ -100,5 +106,17 @@ test "a name that wasn't found is repeated with its invisible characters escaped
       expect run_command("before job 'born:{typed}' modified:in.csv") == refusal
       expect run_command("before job modified:in.csv 'born:{typed}'") == refusal
     }
+  })
+}
+
+test "either side of a question may be a moment, but not both" {
+  with_job(() => {
+    (past, future) = ("'at:2000-02-29 23:59:59,5-0330'", "at:9999-01-01T00:00:00Z")
+    expect run_command("before job {past} modified:in.csv").exit_code == 0
+    expect run_command("before job {future} changed:logs/run.log").exit_code == 1
+    expect run_command("before job modified:in.csv {future}").exit_code == 0
+    expect run_command("before job born:in.csv {future}").exit_code == 3
+    expect_refusal("before job {past} {future}", "only one")
+    expect_refusal("before job modified:in.csv at:2027-01-06T03:15:07", "at:2027-01-06T03:15:07")
   })
 }

@@ -13,13 +13,8 @@ fn job() -> List<File> {
 }
 
 fn answer(first: Str, second: Str, files: [File] = job()) -> Answer {
-  (some(one), some(other)) = (Subject.parse(first), Subject.parse(second)) else panic("a typo")
+  (some(one), some(other)) = (When.parse(first), When.parse(second)) else panic("a typo")
   ask(review_of(files), one, other)
-}
-
-test "an event is a kind of time and a name" {
-  expect Subject.parse("born:./a:b") == Subject { stamp: :born, name: "a:b" }
-  expect Subject.parse(each("a", "born:", "read:a", "born:/a")) is none
 }
 
 test "each verdict" {
@@ -30,7 +25,7 @@ test "each verdict" {
   expect answer("born:unborn", "born:in").verdict == :birth_unknown
   expect answer("modified:copy", "born:in").verdict == :in_doubt(:earlier)
   expect answer("modified:busy", "born:in").verdict == :in_doubt(:later)
-  expect answer("born:in", "born:typo") fails NotFound { name: "typo" }
+  expect answer("born:in", "born:typo") fails whens.NotFound { name: "typo" }
 }
 
 test "each caution" {
@@ -43,6 +38,34 @@ test "each caution" {
 
   reversed = file("reversed", at_second(5), night, night)
   expect answer("born:in", "born:out", job() + [reversed]).cautions == [:clock_went_back(5)]
+}
+
+test "a moment is put in order only if all of it is clear of the event's margin" {
+  // The event's window runs from .123456789 through .143456790.
+  files = [file("in", night, night, night)]
+  (fraction, order, reversed) = each(
+    (".123456788", Order.earlier, Order.later),
+    (".122", Order.earlier, Order.later),
+    (".12345678", Order.tied, Order.tied),
+    (".123456789", Order.tied, Order.tied),
+    ("", Order.tied, Order.tied),
+    (".143", Order.tied, Order.tied),
+    (".143456790", Order.tied, Order.tied),
+    (".143456791", Order.later, Order.earlier),
+  )
+  moment = "at:2027-01-05T03:00:00{fraction}+01:00"
+  expect answer(moment, "born:in", files).verdict == :ordered(order)
+  expect answer("born:in", moment, files).verdict == :ordered(reversed)
+}
+
+test "beside a moment, an event keeps its doubts and cautions" {
+  moment = "at:2030-01-01T00:00:00Z"
+  expect answer("modified:copy", moment).verdict == :in_doubt(:earlier)
+  expect answer(moment, "born:busy").verdict == :in_doubt(:later)
+  expect answer(moment, "born:unborn").verdict == :birth_unknown
+  expect answer(moment, "born:unborn").cautions == [:log_clock]
+  expect answer(moment, "modified:out").cautions == [:may_have_been_set(1), :log_clock]
+  expect answer("born:copy", moment).cautions == [:may_date_a_copy(2), :log_clock]
 }
 
 type Halves = Int where 0 <= it <= 2
