@@ -61,7 +61,7 @@
   distance to a moment is measured to its nearer end.
 - A span may be zero, and has no upper limit.
 - The NAME of `--only` or `--skip` is read like an event's: `./out/` is `out`, `.` is the whole
-  folder, and an empty or absolute one is an error. One whose status couldn't be read isn't found.
+  folder, and an empty or absolute one is an error. One that's listed as unread counts as found.
 - A bound may be an event of a file that's left out.
 - A narrowed report calls a file by its first name that passes in every section but the clock's,
   which is the full report's. Its other names are all listed, even those that don't pass.

@@ -60,8 +60,8 @@ fn describe_side(review: Review, when: When, known: Dated?) -> List<Text> {
 
 // The time that's shown is the one first seen, which may have been under another name.
 fn describe_disturbance(file: File) -> List<Text> {
-  how = report.disturbance(file) else panic("a disturbed file says how")
-  if report.other_names(file) is some(others) { [how, others] } else { [how] }
+  how = report.disturbance(file, file.name) else panic("a disturbed file says how")
+  if report.other_names(file, file.name) is some(others) { [how, others] } else { [how] }
 }
 
 // A time as it's written, and when what it dates may really have happened.

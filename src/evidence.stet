@@ -70,6 +70,12 @@ pub data Period { started: Instant, ended: Instant }
 
 pub data Evidence { files: List<File>, unread: List<Unread>, period: Period }
 
+// A name that was listed counts, even if it couldn't be examined.
+pub fn Evidence.came_across(self, name: Str) -> Bool {
+  @files.any(file => file.name == name or file.other_names.has(name))
+    or @unread.any(unread => unread.name == name)
+}
+
 // Tools and disk images write zero where they have no birth time.
 pub fn birth_from(reported: Instant?) -> Birth {
   claim (result is :at(_)) == (reported is some(at) and at != 0)

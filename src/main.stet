@@ -7,8 +7,10 @@ import system
 import unix { FileInfo }
 import ./answers
 import ./names
+import ./narrowing { Narrowing }
 import ./questions { Verdict }
 import ./report
+import ./requests { Options }
 import ./review { Review }
 import ./scan
 import ./whens { When }
@@ -34,7 +36,7 @@ claim never uses files except [
 // A moment from a log is written at:2027-01-06T03:15:07.250+01:00, and needs its zone.
 // `before` exits with 0 for yes, 1 for no, and 3 for a tie or if the evidence can't tell.
 type Command =
-  | show(folder: cli.File)  // lay out the timeline, with its oddities and gaps
+  | show(folder: cli.File, Options)  // lay out the timeline, with its oddities and gaps
   // ask whether one event preceded another, or a moment
   | before(folder: cli.File, first: Text, second: Text)
 
@@ -54,14 +56,20 @@ spec fn is_review_of(folder: Path, review: Review) -> Bool {
   last scan.scan(scanned) returned found and scanned == folder and identical(review.found, found)
 }
 
-fn show(folder: Path) -> u8 {
-  claim before report.write(review, _) { is_review_of(folder, review) }
-  claim if succeeds {
+fn show(folder: Path, options: Options) -> u8 {
+  claim before report.write(review, _, _) { is_review_of(folder, review) }
+  claim if succeeds { (result == 2) == (report.write.calls.size == 0) }
+  claim if succeeds and result != 2 {
     last scan.scan returned found and result == if found.unread.is_empty() { 0 } else { 1 }
   }
 
+  request = requests.parse(options) catch refusal { return complain(refusal.message) }
   review = Review(scan.scan(folder))
-  io.with_stdout(add => report.write(review, line => add("{line}\n")))
+  narrowed = Narrowing(review, request) catch missing {
+    return complain(describe_missing(review, missing.name))
+  }
+
+  io.with_stdout(add => report.write(review, narrowed, line => add("{line}\n")))
   if review.found.unread.is_empty() { 0 } else { partly_read }
 }
 
@@ -97,19 +105,23 @@ fn before(folder: Path, first_typed: Str, second_typed: Str) -> u8 {
 
   review = Review(scan.scan(folder))
   answer = questions.ask(review, first, second) catch missing {
-    place = if review.found.unread.is_empty() {
-      "the folder"
-    } else {
-      "what could be read of the folder"
-    }
-
-    return complain("{names.show(missing.name)} isn't in {place}")
+    return complain(describe_missing(review, missing.name))
   }
 
   io.with_stdout(
     add => for line in answers.describe(review, first, second, answer) { add("{line}\n") }
   )
   exit_code(answer.verdict)
+}
+
+fn describe_missing(review: Review, name: Str) -> Text {
+  place = if review.found.unread.is_empty() {
+    "the folder"
+  } else {
+    "what could be read of the folder"
+  }
+
+  "{names.show(name)} isn't in {place}"
 }
 
 fn describe_malformed(typed: Str) -> Text {
@@ -135,7 +147,7 @@ fn main() -> u8 {
 
   command = cli.read<Command>("timeline") catch e { return cli.report(e) }
   match command {
-    :show(folder) => show(folder.path())
+    :show(folder, options) => show(folder.path(), options)
     :before(folder, first, second) => before(folder.path(), first, second)
   } catch e {
     io.report(trouble, "timeline: {e}")

@@ -120,3 +120,34 @@ test "either side of a question may be a moment, but not both" {
     expect_refusal("before job modified:in.csv at:2027-01-06T03:15:07", "at:2027-01-06T03:15:07")
   })
 }
+
+test "--only and --skip can be repeated, and --skip wins" {
+  with_job(() => {
+    for name in ["logs2", "-odd", "logs/old"] { write_file("job/{name}", "") }
+    wait(1m)
+    shown =
+      run_command("show job --only ./logs/ --only -odd --only in.csv --skip in.csv --skip logs/old")
+    expect shown.exit_code == 0
+    all = ["./", "-odd", "in.csv", "logs/", "logs/old", "logs/run.log", "logs2"]
+    expect all.filter(name => shown.stdout.contains("  {name}\n"))
+      == ["-odd", "logs/", "logs/run.log"]
+    expect shown.stdout.ends_with("\nLeft out: 8 of 14 events, 0 of them in doubt.\n")
+  })
+}
+
+test "a name to narrow by has to be in the folder" {
+  with_job(() => {
+    expect_refusal("show job --only logs --skip logs/missing", "logs/missing isn't in the folder")
+    expect_refusal("show job --only log", "log isn't in the folder")
+    expect_refusal("show job --only /logs", "--only /logs")
+    expect_refusal("show job --skip ''", "--skip")
+  })
+}
+
+test "skipping what couldn't be read still gives exit code 1" {
+  with_job(() => {
+    scenarios.main_host().edit_disk(disk => disk.denied = ["job/logs"])
+    shown = run_command("show job --skip logs")
+    expect shown.exit_code == 1 and shown.stdout.contains("logs couldn't be read")
+  })
+}

@@ -19,6 +19,16 @@ pub fn tidy(typed: Str) -> Name {
   if parts.is_empty() { top } else { parts.join("/") }
 }
 
+// A name is from the top of the folder, so one that starts with a slash is a mistake.
+pub fn parse(typed: Str) -> Name? {
+  if typed.is_empty() or typed.starts_with("/") { none } else { tidy(typed) }
+}
+
+// Whether `name` is `outer`, or is beneath it.
+pub fn covers(outer: Str, name: Str) -> Bool {
+  outer == top or name == outer or (name.get(outer.size) == '/' and name.starts_with(outer))
+}
+
 pub fn parent(name: Str) -> Str? {
   if name == top { return none }
 

@@ -44,3 +44,8 @@ test "a typed name is tidied" {
   expect tidy("./logs//run.log") == "logs/run.log"
   expect tidy("./") == top
 }
+
+test "a name covers itself and what's beneath it" {
+  expect covers(each("out", "."), each("out", "out/a", "out/a/b"))
+  expect not covers("out", each("out2", "out2/a", "ou", "in/out", "abc/a", "."))
+}

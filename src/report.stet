@@ -4,26 +4,31 @@ import ./clocks { DiskClock }
 import ./evidence { File }
 import ./gaps
 import ./names
+import ./narrowing { Listed, Narrowing, Tally }
 import ./oddities { Oddity }
 import ./review { Doubt, Event, Review }
-import ./timeline
+import ./timeline { Timeline }
 import ./times { Stamp }
 
-pub fn write<E>(review: Review, print: fn(Str) fails E) {
+pub fn write<E>(review: Review, narrowed: Narrowing, print: fn(Str) fails E) {
   print_clocks(review, print)
-  print_timeline(review, print)
-  print_oddities(review, print)
+  arranged = timeline.of(review)
+  print_timeline(review, narrowed, arranged, print)
+
+  passing = narrowed.files(review)
+  print_oddities(review, passing, print)
   print_section(
     "CHANGED DURING THE SCAN",
-    review.found.files.filter_map(file => disturbance(file)),
+    passing.filter_map(listed => disturbance(listed.file, listed.name)),
     print,
   )
   print_section(
     "FILES WITH SEVERAL NAMES",
-    review.found.files.filter_map(file => other_names(file)),
+    passing.filter_map(listed => other_names(listed.file, listed.name)),
     print,
   )
-  print_section("GAPS IN THE EVIDENCE", describe_gaps(review), print)
+  print_section("GAPS IN THE EVIDENCE", describe_gaps(review, narrowed), print)
+  if narrowed.is_asked_for { print_tally(narrowed.tally(arranged.events), print) }
 }
 
 fn print_clocks<E>(review: Review, print: fn(Str) fails E) {
@@ -42,50 +47,64 @@ fn print_clocks<E>(review: Review, print: fn(Str) fails E) {
 
 const long_silence = 60 * times.second
 
-fn print_timeline<E>(review: Review, print: fn(Str) fails E) {
+fn print_timeline<E>(
+  review: Review,
+  narrowed: Narrowing,
+  arranged: Timeline,
+  print: fn(Str) fails E,
+) {
   // The steps that are printed are those of all of the review's events, each once and in order.
-  claim before print_step(_, number, step, _, _) {
-    last timeline.of returned arranged
-      and review.are_all_events(arranged.events)
-      and number == print_step.calls.size + 1
-      and arranged.split().get(number - 1) == some(step)
+  // Each keeps its number, and has just its events that the narrowing shows.
+  proved require review.are_all_events(arranged.events)
+  claim before print_step(_, _, number, shown, _, _) {
+    number == print_step.calls.size + 1
+      and arranged.split().get(number - 1) is some(step)
+      and shown == step.filter(event => narrowed.shows(event))
   }
 
-  claim if succeeds {
-    last timeline.of returned arranged and print_step.calls.size == arranged.split().size
-  }
+  claim if succeeds { print_step.calls.size == arranged.split().size }
 
   print("")
   print("TIMELINE (UTC)")
-  arranged = timeline.of(review)
-  var previous: times.Instant? = none
-  for index, step in arranged.split() {
-    previous = print_step(review, index + 1, step, previous, print)
+  steps = arranged.split()
+  var previous: times.Instant? = none, is_neighbor_shown = false
+  for index, step in steps {
+    shown = step.filter(event => narrowed.shows(event))
+    if is_neighbor_shown and not shown.is_empty() { print_silence(steps[index - 1], step, print) }
+    previous = print_step(review, narrowed, index + 1, shown, previous, print)
+    is_neighbor_shown = not shown.is_empty()
   }
 }
 
-// `previous` is the last time in the step before. Returns the last in this one.
+// Takes both steps whole, since an event that's left out has still survived.
+fn print_silence<E>(earlier: [Event], later: [Event], print: fn(Str) fails E) {
+  (some(last), some(next)) = (earlier.max_by(event => event.at), later.min_by(event => event.at))
+    else panic("a step has events")
+  if next.at - last.at >= long_silence {
+    print("  ... no event survives from the next {times.show_span(next.at - last.at)} ...")
+  }
+}
+
+// Prints nothing for an empty step. `previous` is the last time shown so far. Returns the new one.
 fn print_step<E>(
   review: Review,
+  narrowed: Narrowing,
   number: Int,
   step: [Event],
   previous: times.Instant?,
   print: fn(Str) fails E,
-) -> times.Instant {
+) -> times.Instant? {
+  if step.is_empty() { return previous }
+
   events = step.sorted_by(event => (event.at, event.file, Int(event.stamp)))
 
   // A file's events that have the very same time and doubt share a row.
   rows = events
     .chunks_by(event => (event.at, event.file, event.doubt))
-    .map(row => describe_row(review, row))
-
-  since = previous.map(at => events[0].at - at)
-  if since is some(span) and span >= long_silence {
-    print("  ... no event survives from the next {times.show_span(span)} ...")
-  }
+    .map(row => describe_row(review, narrowed, row))
 
   var heading = "  Step {number}"
-  if since is some(span) { heading += ", {times.show_span(span)} later" }
+  if previous is some(at) { heading += ", {times.show_span(events[0].at - at)} later" }
   if rows.size > 1 { heading += ": {describe_ties(events)}" }
   print(heading)
   for row in rows { print(row) }
@@ -102,11 +121,12 @@ fn describe_ties(step: [Event]) -> Text {
 
 const all_stamps = "born, modified, changed"
 
-fn describe_row(review: Review, row: [Event]) -> Text {
+fn describe_row(review: Review, narrowed: Narrowing, row: [Event]) -> Text {
   stamps = row.map(event => event.stamp.name).join(", ").pad_end(all_stamps.size)
   file = review.found.files[row[0].file]
+  name = narrowed.shown_as[row[0].file] else panic("a file with a row passes by name")
   mark = if row[0].doubt is some(doubt) { "  [{describe_doubt(doubt)}]" } else { "" }
-  "    {times.show(row[0].at)}  {stamps}  {label(file)}{mark}"
+  "    {times.show(row[0].at)}  {stamps}  {label_as(file, name)}{mark}"
 }
 
 pub fn describe_doubt(doubt: Doubt) -> Text {
@@ -116,12 +136,12 @@ pub fn describe_doubt(doubt: Doubt) -> Text {
   }
 }
 
-fn print_oddities<E>(review: Review, print: fn(Str) fails E) {
+fn print_oddities<E>(review: Review, files: [Listed], print: fn(Str) fails E) {
   for oddity in Oddity.all {
     var lines = List<Text>()
-    for file in review.found.files {
+    for Listed { file, name } in files {
       if review.has_oddity(file, oddity) {
-        lines.push(label(file))
+        lines.push(label_as(file, name))
         for line in evidence_for(oddity, file, review) { lines.push("  {line}") }
       }
     }
@@ -181,6 +201,11 @@ fn describe_clock(clock: DiskClock) -> List<Text> {
   ]
 }
 
+fn print_tally<E>(tally: Tally, print: fn(Str) fails E) {
+  print("")
+  print("Left out: {tally.left_out} of {tally.total} events, {tally.in_doubt} of them in doubt.")
+}
+
 // A section with nothing to say is left out.
 fn print_section<E>(title: Str, lines: [Text], print: fn(Str) fails E) {
   if lines.is_empty() { return }
@@ -190,7 +215,7 @@ fn print_section<E>(title: Str, lines: [Text], print: fn(Str) fails E) {
   for line in lines { print("  {line}") }
 }
 
-pub fn disturbance(file: File) -> Text? {
+pub fn disturbance(file: File, name: Str) -> Text? {
   what = match try file.disturbance {
     :differs(later) =>
       "was seen again with size {later.size}, modified {times.show(later.modified)}"
@@ -201,11 +226,12 @@ pub fn disturbance(file: File) -> Text? {
     :changed_after_start => "has a change time that may fall within the scan"
   }
 
-  "{label(file)} {what}"
+  "{label_as(file, name)} {what}"
 }
 
-fn describe_gaps(review: Review) -> List<Text> {
+fn describe_gaps(review: Review, narrowed: Narrowing) -> List<Text> {
   files = review.found.files
+  passing = narrowed.files(review)
   var lines = review.found.unread.map(unread => {
     "{names.show(unread.name)} couldn't be read: {unread.reason}."
   })
@@ -213,21 +239,22 @@ fn describe_gaps(review: Review) -> List<Text> {
   if files.all(file => file.birth is not :at(_)) {
     lines.push("Every birth time is unknown, so a copy that preserved times may go unnoticed.")
   } else {
-    lines.append(files.filter_map(file => unknown_birth(file)))
+    lines.append(passing.filter_map(listed => unknown_birth(listed.file, listed.name)))
   }
 
-  for file in files {
+  for Listed { file, name } in passing {
     missing = gaps.links_elsewhere(file)
     if missing > 0 {
       lines.push(
-        "{label(file)} has {missing.with_noun("hard link", "hard links")} elsewhere, through which it may have been changed."
+        "{label_as(file, name)} has {missing.with_noun("hard link", "hard links")} elsewhere, through which it may have been changed."
       )
     }
   }
 
   for event in gaps.unexplained_modifications(review) {
+    name = narrowed.shown_as[event.file] else continue
     lines.push(
-      "{label(files[event.file])} was modified at {times.show(event.at)}, but nothing in it was born or changed then."
+      "{label_as(files[event.file], name)} was modified at {times.show(event.at)}, but nothing in it was born or changed then."
     )
     lines.push("  An entry may have been removed, or renamed and then changed again.")
   }
@@ -235,22 +262,21 @@ fn describe_gaps(review: Review) -> List<Text> {
   lines
 }
 
-fn unknown_birth(file: File) -> Text? {
+fn unknown_birth(file: File, name: Str) -> Text? {
   match file.birth {
     :at(_) => none
-    :not_recorded => "{label(file)} has an unknown birth time: the system has none for it."
-    :unavailable =>
-      "{label(file)} has an unknown birth time: neither the system nor stat could be asked."
+    :not_recorded => "{label_as(file, name)} has an unknown birth time: the system has none for it."
+    :unavailable => "{label_as(file, name)} has an unknown birth time: neither the system nor stat could be asked."
   }
 }
 
 // The names of a file that didn't hold still needn't be hard links.
-pub fn other_names(file: File) -> Text? {
+pub fn other_names(file: File, name: Str) -> Text? {
   if file.other_names.is_empty() { return none }
 
-  others = file.other_names.map(name => names.show(name)).join(", ")
-  if file.disturbance is none { return "{label(file)} is also {others}" }
-  "{label(file)} was also seen as {others}: a hard link, a rename, or a new file that got its inode"
+  others = file.names().filter(other => other != name).map(other => names.show(other)).join(", ")
+  if file.disturbance is none { return "{label_as(file, name)} is also {others}" }
+  "{label_as(file, name)} was also seen as {others}: a hard link, a rename, or a new file that got its inode"
 }
 
 table suffix(kind: system.FileKind) -> Str {
@@ -263,4 +289,6 @@ table suffix(kind: system.FileKind) -> Str {
   :unknown                      => " (unknown kind)"
 }
 
-pub fn label(file: File) -> Text { names.show(file.name) + suffix(file.status.kind) }
+pub fn label(file: File) -> Text { label_as(file, file.name) }
+
+fn label_as(file: File, name: Str) -> Text { names.show(name) + suffix(file.status.kind) }

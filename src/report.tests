@@ -1,10 +1,11 @@
 import ./evidence { Unread }
+import ./requests { Request }
 import ./samples { at_second, file, folder, night, review_of }
 import ./times { millisecond }
 
-fn report_on(review: Review) -> Text {
+fn report_on(review: Review, request: Request = Request {}) -> Text {
   var text = ""
-  write(review, line => text.add("{line}\n"))
+  write(review, Narrowing(review, request), line => text.add("{line}\n"))
   text
 }
 
@@ -211,4 +212,96 @@ test "a disk that Windows could have written is assumed to have its tick" {
   at = night - night % 100
   expect report_on(review_of([file("a", at, at, at)]))
     .contains("so 15.6 ms is assumed, the coarsest that Windows has.")
+}
+
+test "a file is shown once, under its first name that passes" {
+  var linked = file("a", none, at_second(9), night)
+  linked.other_names = ["out/b", "out/c", "out/d"]
+  linked.status.links = 5
+  shown = report_on(review_of([folder("out", night, night), linked]), Request {
+    only: ["out"],
+    skip: ["out/b"],
+  })
+
+  expect read_timeline(shown).map(row => row.name) == ["out/", "out/", "out/", "out/c", "out/c"]
+  expect shown.contains("RECORDED CHANGE\n  out/c\n")
+  expect shown.ends_with("""
+    FILES WITH SEVERAL NAMES
+      out/c is also a, out/b, out/d
+
+    GAPS IN THE EVIDENCE
+      out/c has an unknown birth time: the system has none for it.
+      out/c has 1 hard link elsewhere, through which it may have been changed.
+
+    Left out: 0 of 5 events, 0 of them in doubt.
+
+    """)
+}
+
+// It has something for each section of the report.
+fn troubled_job() -> Review {
+  var linked = File { ..file("copy", night, at_second(-60), night), other_names: ["link"] }
+  linked.status.links = 3
+  review_of(
+    [
+      folder(".", night, night),
+      linked,
+      folder("out", night, at_second(192)),
+      File { ..file("busy", none, night, night), disturbance: :vanished },
+    ],
+    [Unread { name: "private", reason: :denied }],
+  )
+}
+
+test "of files that don't pass, only what couldn't be read is listed" {
+  expect report_on(troubled_job(), Request { skip: ["."] }).ends_with("""
+    TIMELINE (UTC)
+
+    GAPS IN THE EVIDENCE
+      private couldn't be read: access is denied.
+
+    Left out: 11 of 11 events, 3 of them in doubt.
+
+    """)
+}
+
+test "a file that's skipped still explains its folder's modification" {
+  review = review_of([folder("out", night, at_second(5)), written("out/a", at_second(5))])
+  expect not report_on(review, Request { skip: ["out/a"] }).contains("GAPS")
+}
+
+fn written(name: Str, at: times.Instant) -> File { file(name, at, at, at) }
+
+// The timeline's lines other than its rows.
+fn headings(review: Review, take skip: List<Text>) -> List<Text> {
+  report_on(review, Request { skip })
+    .lines()
+    .filter(line => line.starts_with("  Step") or line.starts_with("  ..."))
+    .map(line => "{line.trim()}")
+}
+
+test "tied and chain describe the rows that are shown" {
+  review = review_of([
+    written("a", night),
+    written("b", night + 13_700_001),
+    written("c", night + 27_400_002),
+  ])
+  expect headings(review, ["c"]) == ["Step 1: tied, so their order is unknown"]
+  expect headings(review, ["a", "c"]) == ["Step 1"]
+  expect headings(review, ["b"])
+    == ["Step 1: a chain of ties, in which rows within 20 ms may be in either order"]
+}
+
+test "later counts from the last row shown, and a silence is given only between neighbors" {
+  review =
+    review_of([written("a", night), written("b", at_second(70)), written("c", at_second(150))])
+  expect headings(review, ["b"]) == ["Step 1", "Step 3, 2 min 30 s later"]
+  expect headings(review, ["a"])
+    == ["Step 2", "... no event survives from the next 1 min 20 s ...", "Step 3, 1 min 20 s later"]
+}
+
+test "a row that's left out doesn't make a silence" {
+  review =
+    review_of([written("a", night), written("b", night + 1_000), written("c", at_second(60))])
+  expect headings(review, ["b"]) == ["Step 1", "Step 2, 1 min 0 s later"]
 }

@@ -8,7 +8,6 @@ import ./windows { Window }
 // An event as the reviewer names it, such as modified:logs/run.log.
 pub data Subject { stamp: Stamp, name: Name }
 
-// The name is from the top of the folder, so one that starts with a slash is a mistake.
 pub fn Subject.parse(typed: Str) -> Subject? {
   // The kind of time is the one that was typed, and the name is the rest.
   claim if result is some(subject) {
@@ -18,9 +17,7 @@ pub fn Subject.parse(typed: Str) -> Subject? {
   }
 
   (word, rest) = typed.cut(':')
-  name = try rest
-  if name.is_empty() or name.starts_with("/") { return none }
-  Subject { stamp: try Stamp.from_name(word), name: names.tidy(name) }
+  Subject { stamp: try Stamp.from_name(word), name: try names.parse(try rest) }
 }
 
 pub type When = event(Subject) | moment(Stretch)
