@@ -10,10 +10,10 @@ import ./names
 import ./narrowing { Narrowing }
 import ./questions { Verdict }
 import ./report
-import ./requests { Options }
+import ./requests { Options, Refusal }
 import ./review { Review }
 import ./scan
-import ./whens { When }
+import ./whens { NotFound, When }
 
 // Looking changes nothing: the program only reads, apart from running the one `stat` command that
 // package.stet allows.
@@ -65,8 +65,11 @@ fn show(folder: Path, options: Options) -> u8 {
 
   request = requests.parse(options) catch refusal { return complain(refusal.message) }
   review = Review(scan.scan(folder))
-  narrowed = Narrowing(review, request) catch missing {
-    return complain(describe_missing(review, missing.name))
+  narrowed = Narrowing(review, request) catch e {
+    return complain(match e {
+      NotFound(missing) => describe_missing(review, missing.name)
+      Refusal(refusal) => refusal.message
+    })
   }
 
   io.with_stdout(add => report.write(review, narrowed, line => add("{line}\n")))
@@ -125,12 +128,8 @@ fn describe_missing(review: Review, name: Str) -> Text {
 }
 
 fn describe_malformed(typed: Str) -> Text {
-  if not typed.starts_with(whens.moment_prefix) {
-    return "an event is born:NAME, modified:NAME or changed:NAME, with a NAME inside the folder"
-  }
-
-  "{names.show(typed)}: a moment is a real date and time with a zone, such as"
-    + " at:2027-01-06T03:15:07.250+01:00"
+  form = whens.expected_form(typed)
+  if whens.is_meant_as_moment(typed) { "{names.show(typed)}: {form}" } else { form }
 }
 
 fn complain(message: Str) -> u8 {
@@ -145,7 +144,7 @@ fn main() -> u8 {
       and (first, second) == (one, other)
   }
 
-  command = cli.read<Command>("timeline") catch e { return cli.report(e) }
+  command = cli.read<Command>("timeline", reject_repeats: true) catch e { return cli.report(e) }
   match command {
     :show(folder, options) => show(folder.path(), options)
     :before(folder, first, second) => before(folder.path(), first, second)

@@ -151,3 +151,23 @@ test "skipping what couldn't be read still gives exit code 1" {
     expect shown.exit_code == 1 and shown.stdout.contains("logs couldn't be read")
   })
 }
+
+test "--from may be as late as the end of the moment in --to" {
+  with_job(() => {
+    to = "--to at:2001-01-01T03:15:07+01:00"
+    expect run_command("show job --from at:2001-01-01T02:15:07.999999999Z {to}").exit_code == 0
+    expect_refusal("show job --from at:2001-01-01T02:15:08Z {to}", "--from")
+  })
+}
+
+test "a bound that's malformed, missing, unknown or repeated is named" {
+  option = each("--from", "--to")
+  with_job(() => {
+    for when in ["at:2027-02-29T00:00:00Z", "2027-01-06T03:15:07Z", "read:in.csv", "born:in.csv"] {
+      expect_refusal("show job {option} {when}", "{option} {when}")
+    }
+
+    expect_refusal("show job {option} changed:typo", "typo isn't in the folder")
+    expect_refusal("show job {option} changed:. {option} changed:.", "{option} was given twice")
+  })
+}

@@ -3,8 +3,9 @@ import system
 import ./clocks { DiskClock }
 import ./evidence { File }
 import ./gaps
+import ./moments
 import ./names
-import ./narrowing { Listed, Narrowing, Tally }
+import ./narrowing { Bound, Listed, Narrowing, Tally }
 import ./oddities { Oddity }
 import ./review { Doubt, Event, Review }
 import ./timeline { Timeline }
@@ -12,19 +13,20 @@ import ./times { Stamp }
 
 pub fn write<E>(review: Review, narrowed: Narrowing, print: fn(Str) fails E) {
   print_clocks(review, print)
+  print_bounds(narrowed, print)
   arranged = timeline.of(review)
   print_timeline(review, narrowed, arranged, print)
 
-  passing = narrowed.files(review)
-  print_oddities(review, passing, print)
+  with_rows = narrowed.files_with_rows(review, arranged.events)
+  print_oddities(review, with_rows, print)
   print_section(
     "CHANGED DURING THE SCAN",
-    passing.filter_map(listed => disturbance(listed.file, listed.name)),
+    narrowed.files(review).filter_map(listed => disturbance(listed.file, listed.name)),
     print,
   )
   print_section(
     "FILES WITH SEVERAL NAMES",
-    passing.filter_map(listed => other_names(listed.file, listed.name)),
+    with_rows.filter_map(listed => other_names(listed.file, listed.name)),
     print,
   )
   print_section("GAPS IN THE EVIDENCE", describe_gaps(review, narrowed), print)
@@ -42,6 +44,25 @@ fn print_clocks<E>(review: Review, print: fn(Str) fails E) {
 
   if review.clocks.size > 1 {
     print("  The order of events on different disks holds only if their clocks agreed.")
+  }
+}
+
+fn print_bounds<E>(narrowed: Narrowing, print: fn(Str) fails E) {
+  var lines = List<Text>()
+  if narrowed.from is some(start) { lines.push("From  {describe_bound(start)}") }
+  if narrowed.to is some(end) { lines.push("To    {describe_bound(end)}") }
+  print_section("BOUNDS (UTC)", lines, print)
+  if narrowed.from?.when is some(:moment(_)) or narrowed.to?.when is some(:moment(_)) {
+    print("Note: {moments.clock_caution}")
+  }
+}
+
+fn describe_bound(bound: Bound) -> Text {
+  match (bound.when, bound.dated) {
+    (_, :moment(stretch)) => stretch.show()
+    (:event(subject), :event(event)) =>
+      "{times.show(event.at)}, when {names.show(subject.name)} was {subject.stamp.name}"
+    (:moment(_), :event(_)) => panic("a moment is dated as itself")
   }
 }
 

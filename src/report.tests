@@ -1,6 +1,6 @@
 import ./evidence { Unread }
 import ./requests { Request }
-import ./samples { at_second, file, folder, night, review_of }
+import ./samples { at_second, file, folder, night, review_of, written }
 import ./times { millisecond }
 
 fn report_on(review: Review, request: Request = Request {}) -> Text {
@@ -270,8 +270,6 @@ test "a file that's skipped still explains its folder's modification" {
   expect not report_on(review, Request { skip: ["out/a"] }).contains("GAPS")
 }
 
-fn written(name: Str, at: times.Instant) -> File { file(name, at, at, at) }
-
 // The timeline's lines other than its rows.
 fn headings(review: Review, take skip: List<Text>) -> List<Text> {
   report_on(review, Request { skip })
@@ -304,4 +302,47 @@ test "a row that's left out doesn't make a silence" {
   review =
     review_of([written("a", night), written("b", night + 1_000), written("c", at_second(60))])
   expect headings(review, ["b"]) == ["Step 1", "Step 2, 1 min 0 s later"]
+}
+
+test "oddities and several names need a row, but mid-scan changes and gaps don't" {
+  shown = report_on(
+    troubled_job(),
+    samples.request("--from changed:out --to at:2027-01-05T04:00:00+01:00"),
+  )
+  expect shown.ends_with("""
+    BOUNDS (UTC)
+      From  2027-01-05 02:03:12.123456789, when out was changed
+      To    2027-01-05 03:00:00.000000000 through 2027-01-05 03:00:00.999999999
+    Note: the log's clock may differ from the disk's.
+
+    TIMELINE (UTC)
+      Step 3
+        2027-01-05 02:03:12.123456789  modified, changed        out/
+
+    CHANGED DURING THE SCAN
+      busy wasn't found by the second look
+
+    GAPS IN THE EVIDENCE
+      private couldn't be read: access is denied.
+      busy has an unknown birth time: the system has none for it.
+      copy has 1 hard link elsewhere, through which it may have been changed.
+      out/ was modified at 2027-01-05 02:03:12.123456789, but nothing in it was born or changed then.
+        An entry may have been removed, or renamed and then changed again.
+
+    Left out: 9 of 11 events, 3 of them in doubt.
+
+    """)
+}
+
+test "any row brings a file's oddities and names" {
+  shown = report_on(troubled_job(), samples.request("--from born:link"))
+  expect not shown.contains("[altered")
+  expect shown.contains("BEFORE IT WAS BORN\n  copy\n") and shown.contains("copy is also link")
+}
+
+test "the log's clock is noted only if a bound is a moment" {
+  option = each("--from", "--to")
+  (when, is_noted) = each(("born:out", false), ("at:2027-01-05T02:00:00Z", true))
+  expect report_on(troubled_job(), samples.request("{option} {when}")).contains("\nNote: ")
+    == is_noted
 }

@@ -1,32 +1,50 @@
 // Reads which part of the timeline the reviewer asked for.
 import cli
 import ./names { Name }
+import ./whens { When }
 
 // The options of `show`, as they were typed. A name may start with a dash.
 pub data Options {
+  from: Text?,              // leave out what came certainly before this moment or event
+  to: Text?,                // leave out what came certainly after this moment or event
   only: List<cli.AnyText>,  // show only NAME and what's beneath it
   skip: List<cli.AnyText>,  // leave out NAME and what's beneath it
 }
 
-pub Options is cli.Cli { only as "--only NAME", skip as "--skip NAME" }
+pub Options is cli.Cli {
+  from as "--from WHEN", to as "--to WHEN", only as "--only NAME", skip as "--skip NAME"
+}
 
 // `Request {}` asks for the full report.
-pub data Request { only: List<Name> = [], skip: List<Name> = [] }
+pub data Request {
+  from: When? = none,
+  to: When? = none,
+  only: List<Name> = [],
+  skip: List<Name> = [],
+}
 
 // The message names the option that's at fault.
 pub data Refusal { message: Text }
 
+pub fn Refusal.new(option: Str, value: Str, reason: Str) -> Refusal {
+  Refusal { message: "{option} {names.show(value)}: {reason}" }
+}
+
 pub fn parse(options: Options) -> Request {
   Request {
+    from: options.from.map(typed => parse_bound("--from", typed)),
+    to: options.to.map(typed => parse_bound("--to", typed)),
     only: options.only.map(name => parse_name("--only", name.text())),
     skip: options.skip.map(name => parse_name("--skip", name.text())),
   }
 }
 
+fn parse_bound(option: Str, typed: Str) -> When {
+  When.parse(typed) else fail Refusal(option, typed, whens.expected_form(typed))
+}
+
 fn parse_name(option: Str, typed: Str) -> Name {
-  names.parse(typed) else fail Refusal {
-    message: "{option} {names.show(typed)}: a NAME is a path inside the folder",
-  }
+  names.parse(typed) else fail Refusal(option, typed, "a NAME is a path inside the folder")
 }
 
 pub fn Request.passes(self, name: Str) -> Bool {

@@ -1,5 +1,7 @@
 // Made-up evidence, for the tests of several modules.
+import cli
 import ./evidence { Birth, Evidence, File, FileId, Period, Status, Unread }
+import ./requests { Options, Request }
 import ./review { Review }
 import ./times { Instant, second }
 
@@ -30,4 +32,11 @@ pub fn folder(name: Str, born: Instant?, modified: Instant) -> File {
 pub fn review_of(take files: List<File>, take unread: List<Unread> = []) -> Review {
   period = Period { started: at_second(21_600), ended: at_second(21_601) }
   Review(Evidence { files, unread, period })
+}
+
+pub fn written(name: Str, at: Instant) -> File { file(name, at, at, at) }
+
+// What these options of `show` ask for.
+pub fn request(options: Str) -> Request {
+  requests.parse(cli.parse<Options>("show", options.words().list()))
 }

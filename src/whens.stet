@@ -22,11 +22,22 @@ pub fn Subject.parse(typed: Str) -> Subject? {
 
 pub type When = event(Subject) | moment(Stretch)
 
-pub const moment_prefix = "at:"
+const moment_prefix = "at:"
 
 pub fn When.parse(typed: Str) -> When? {
   moment = typed.strip_prefix(moment_prefix) else return :event(try Subject.parse(typed))
   :moment(try moments.parse(moment))
+}
+
+pub fn is_meant_as_moment(typed: Str) -> Bool { typed.starts_with(moment_prefix) }
+
+// Says how to write what couldn't be parsed.
+pub fn expected_form(typed: Str) -> Text {
+  if is_meant_as_moment(typed) {
+    "a moment is a real date and time with a zone, such as at:2027-01-06T03:15:07.250+01:00"
+  } else {
+    "an event is born:NAME, modified:NAME or changed:NAME, with a NAME inside the folder"
+  }
 }
 
 // A `When` that has been looked up in the evidence.
