@@ -171,3 +171,27 @@ test "a bound that's malformed, missing, unknown or repeated is named" {
     expect_refusal("show job {option} changed:. {option} changed:.", "{option} was given twice")
   })
 }
+
+test "leaving out everything is no error" {
+  with_job(() => {
+    shown = run_command(
+      "show job --to at:2001-01-01T03:15:07+01:00 --last 90s --only ./logs/ --skip logs/run.log"
+    )
+    expect shown.exit_code == 0
+    expect shown.stdout.ends_with("\nLeft out: 8 of 8 events, 0 of them in doubt.\n")
+  })
+}
+
+test "--last takes one span, and needs --to without --from" {
+  with_job(() => {
+    expect_refusal("show job --last 1m", "--last needs --to")
+    expect_refusal(
+      "show job --last 1m --from changed:. --to changed:.",
+      "--last can't be used with --from",
+    )
+    expect_refusal("show job --last 1m --last 1m --to changed:.", "--last was given twice")
+    for span in ["90", "1.5m", "-5s"] {
+      expect_refusal("show job --last {span} --to changed:.", "--last {span}")
+    }
+  })
+}

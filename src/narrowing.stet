@@ -2,6 +2,7 @@
 import ./evidence { File }
 import ./requests { Refusal, Request }
 import ./review { Event, Review }
+import ./times { Span }
 import ./whens { Dated, NotFound, When }
 
 // A bound as it was asked for, and as the evidence dates it.
@@ -11,6 +12,7 @@ pub data Bound { when: When, dated: Dated }
 pub type Narrowing {
   pub readonly from: Bound?,
   pub readonly to: Bound?,
+  pub readonly last: Span?,
   pub readonly shown_as: List<Str?>,
   pub readonly is_asked_for: Bool,
 }
@@ -29,7 +31,7 @@ pub fn Narrowing.new(review: Review, request: Request) -> Narrowing {
   var shown_as = List<Str?>()
   for file in review.found.files { shown_as.push(first_passing(file, request)) }
 
-  Narrowing { from, to, shown_as, is_asked_for: request != Request {} }
+  Narrowing { from, to, last: request.last, shown_as, is_asked_for: request != Request {} }
 }
 
 fn bound_at(review: Review, option: Str, when: When) -> Bound {
@@ -46,9 +48,15 @@ fn first_passing(file: File, request: Request) -> Str? {
   try file.other_names.first_where(name => request.passes(name))
 }
 
+// The earliest that the lower bound could be, whether it's from --from or --last.
+pub fn Narrowing.earliest(self) -> i128? {
+  if @from is some(start) { return start.dated.window().earliest }
+  (try @to).dated.window().earliest - (try @last)
+}
+
 // A time that's in doubt is judged at face value.
 pub fn Narrowing.shows(self, event: Event) -> Bool {
-  is_too_early = @from is some(start) and event.window.precedes(start.dated.window())
+  is_too_early = @earliest() is some(start) and event.window.latest < start
   is_too_late = @to is some(end) and end.dated.window().precedes(event.window)
   @shown_as[event.file] is not none and not is_too_early and not is_too_late
 }

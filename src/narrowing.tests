@@ -40,3 +40,13 @@ test "a bound has to be found, known and beyond doubt, and the two in order" {
   message = shown(options) catch Refusal(refusal) { refusal.message }
   expect message.starts_with(expected)
 }
+
+test "--last counts back from the earliest that --to could be" {
+  expect shown("--last 0s --to born:c") == "b c"
+  expect shown("--last 1m --to born:b") == "a b c copy"
+  expect shown("--last 1m --to born:c") == "a b c"
+  expect shown("--last 1s --to at:2027-01-05T02:00:01Z") == "a b c"
+  expect shown("--last 1s --to at:2027-01-05T02:00:01.143456790Z") == "a b c"
+  expect shown("--last 1s --to at:2027-01-05T02:00:01.143456791Z") == "b c"
+  expect shown("--last {"9".repeat(50)}h --to born:a") == "a b copy"
+}

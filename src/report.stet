@@ -50,11 +50,20 @@ fn print_clocks<E>(review: Review, print: fn(Str) fails E) {
 fn print_bounds<E>(narrowed: Narrowing, print: fn(Str) fails E) {
   var lines = List<Text>()
   if narrowed.from is some(start) { lines.push("From  {describe_bound(start)}") }
+  if narrowed.last is some(span) and narrowed.earliest() is some(start) {
+    lines.push("From  {describe_last(span, start)}")
+  }
+
   if narrowed.to is some(end) { lines.push("To    {describe_bound(end)}") }
   print_section("BOUNDS (UTC)", lines, print)
   if narrowed.from?.when is some(:moment(_)) or narrowed.to?.when is some(:moment(_)) {
     print("Note: {moments.clock_caution}")
   }
+}
+
+fn describe_last(span: times.Span, start: i128) -> Text {
+  at = times.Instant.of(start) else return "before any time that a disk can hold"
+  "{times.show(at)}, {times.show_span(span)} before the earliest that the end could be"
 }
 
 fn describe_bound(bound: Bound) -> Text {

@@ -346,3 +346,12 @@ test "the log's clock is noted only if a bound is a moment" {
   expect report_on(troubled_job(), samples.request("{option} {when}")).contains("\nNote: ")
     == is_noted
 }
+
+test "the bound that --last stands for is stated" {
+  (span, start) = each(
+    ("90s", "2027-01-05 01:58:30.123456789, 1 min 30 s before the earliest that the end could be"),
+    ("{"9".repeat(30)}s", "before any time that a disk can hold"),
+  )
+  shown = report_on(troubled_job(), samples.request("--to born:out --last {span}"))
+  expect shown.contains("BOUNDS (UTC)\n  From  {start}\n  To    ")
+}

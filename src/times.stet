@@ -12,6 +12,12 @@ const farthest: i128 = 1 << 94
 // Nanoseconds since 1970. An Int would end in 2262, and `touch` can set a later time than that.
 pub type Instant = i128 where -farthest <= it <= farthest
 
+// This reaches back from any time past every other, so a longer span would mean the same.
+const endless: i128 = 4 * farthest
+
+// A length of time in nanoseconds.
+pub type Span = i128 where 0 <= it <= endless
+
 // Which of a file's three times is meant, in the order that ordinary writing sets them.
 pub type Stamp = born | modified | changed
 
@@ -30,6 +36,26 @@ pub fn show(at: Instant) -> Text {
   of_day = time.time_of_day(moment)
   clock = "{of_day.hour.zero_pad(2)}:{of_day.minute.zero_pad(2)}:{of_day.second.zero_pad(2)}"
   "{time.date(moment)} {clock}.{Int(at.floor_mod(second)).zero_pad(9)}"
+}
+
+// Reads a whole number with s, m or h, however large.
+pub fn parse_span(typed: [u8]) -> Span? {
+  unit = match try typed.last() {
+    's' => second
+    'm' => 60 * second
+    'h' => 3_600 * second
+    else => return none
+  }
+
+  digits = typed[..typed.size - 1]
+  if digits.is_empty() { return none }
+
+  var span: Span = 0
+  for digit in digits {
+    span = min(span * 10 + i128(try digit.to_digit(10)) * unit, endless)
+  }
+
+  span
 }
 
 // Writes a length of time roughly, rounded down.

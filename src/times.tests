@@ -26,3 +26,11 @@ test "a span is shown in units that suit it" {
   expect show_span(7_380 * second) == "2 h 3 min"
   expect show_span(90_000 * second) == "1 d 1 h"
 }
+
+test "a span is a whole number and a unit" {
+  expect parse_span("0s") == 0
+  expect parse_span(each("7200s", "120m", "2h", "002h")) == 7_200 * second
+  expect parse_span("{"9".repeat(50)}h") == endless
+  expect parse_span(each("", "s", "90", "1.5s", "-1s", "+1s", "1d", "1ms", "1h30m", "1 s", "1S"))
+    is none
+}
