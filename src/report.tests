@@ -44,11 +44,13 @@ test "steps, ties and chains" {
 data Shown { step: Int, time: Text, stamp: Text, name: Text, mark: Text }
 
 fn read_timeline(report: Str) -> List<Shown> {
+  is_narrowed = report.contains("\nLeft out: ")
   var shown = List<Shown>(), step = 0
   for line in report.lines() {
     if line.starts_with("  Step ") {
-      step += 1
-      expect line.starts_with("  Step {step}")
+      number = line[7..].cut(',').0.cut(':').0.to_int() else panic("a step has a number")
+      expect if is_narrowed { number > step } else { number == step + 1 }
+      step = number
     } else if line.starts_with("    2027-") {
       (name, mark) = line[60..].cut(' ')
       for stamp in line[35..58].trim().split_text(", ") {
@@ -354,4 +356,63 @@ test "the bound that --last stands for is stated" {
   )
   shown = report_on(troubled_job(), samples.request("--to born:out --last {span}"))
   expect shown.contains("BOUNDS (UTC)\n  From  {start}\n  To    ")
+}
+
+fn at_beat(beat: Beat) -> times.Instant { night + beat * 13_700_001 }
+
+fn moment_at(beat: Beat) -> Text { "at:{times.show(at_beat(beat)).replace(" ", "T")}Z" }
+
+type Place = out | out2 | logs
+
+test "a narrowed report has just the full one's events that pass, and counts the others" (
+  lives: List<(Beat?, Beat, Beat, Place, Place?)>,
+  from: Beat?,
+  to: Beat?,
+  only: List<Place>,
+  skip: Place?,
+) {
+  var files = Place.all.map(place => written(place.name, night))
+  for index, (born, modified, changed, place, link) in lives {
+    made =
+      file("{place}/{index}", born.map(beat => at_beat(beat)), at_beat(modified), at_beat(changed))
+    files.push(File {
+      ..made,
+      other_names: if link is some(other) { ["{other}/link{index}"] } else { [] },
+    })
+  }
+
+  var options = only.map(place => " --only {place}").join("")
+  if skip is some(place) { options += " --skip {place}" }
+  if from is some(beat) { options += " --from {moment_at(beat)}" }
+  if to is some(beat) { options += " --to {moment_at(beat)}" }
+  if options.is_empty() { options = "--only ." }
+
+  review = review_of(files)
+  (first, last) = (from else 0, to else 9)
+  if first > last {
+    expect report_on(review, samples.request(options)) fails requests.Refusal { .. }
+    return
+  }
+
+  // A time may be a beat behind its event, but never ahead of it.
+  kept_times = List.filled_by(last + 1, beat => times.show(at_beat(beat)))[max(first - 1, 0)..]
+  kept_places = Place.all.filter(place => skip != place and (only.is_empty() or only.has(place)))
+  full = read_timeline(report_on(review))
+  var expected = List<Shown>(), in_doubt = 0
+  for row in full {
+    owner = files.first_where(made => made.name == row.name) else panic("a row has a file")
+    passing = owner.names().filter(name => kept_places.any(place => place.name == name.cut('/').0))
+    if kept_times.has(row.time) and passing.first() is some(name) {
+      expected.push(Shown { ..row, name })
+    } else if row.mark != "" {
+      in_doubt += 1
+    }
+  }
+
+  narrowed = report_on(review, samples.request(options))
+  expect read_timeline(narrowed) == expected
+  left_out = full.size - expected.size
+  expect narrowed.ends_with(
+    "\nLeft out: {left_out} of {full.size} events, {in_doubt} of them in doubt.\n"
+  )
 }

@@ -46,6 +46,15 @@ if has_births:
     assert sum("born" in row for row in rows) == entries - 1
     assert "/bottom has an unknown birth time" in shown.stdout
 
+# Many names at once. The file with many names passes only by its last.
+skips = [f"--skip=hard{number}" for number in range(LINKS) if number != 999]
+narrowed = run("show", "job", "--to", "at:9999-01-01T00:00:00Z", "--last", "99999999h",
+               "--skip", "batch0", *skips)
+assert narrowed.returncode == 0, narrowed.stderr
+assert "  hard999 is also batch0/part0, hard0, " in narrowed.stdout
+left_out, total = (3_000, 3 * entries - 1) if has_births else (2_000, 2 * entries)
+assert narrowed.stdout.endswith(f"Left out: {left_out} of {total} events, 0 of them in doubt.\n")
+
 asked = run("before", "job", "modified:hard7", f"changed:soft{LINKS - 1}")
 assert asked.returncode == 0, asked
 

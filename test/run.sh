@@ -83,6 +83,18 @@ expect_exit 3 "$PROGRAM" before order modified:first changed:first
 expect_exit 3 "$PROGRAM" before plain modified:written modified:ahead
 expect_text out 'At face value, the first event came before'
 
+# From a log's local time to what led up to it.
+mkdir failed
+echo a > failed/cause
+logged=$(TZ=LOCAL-5:30 date '+%F %T,%3N%z')
+sleep 1.1
+echo b > failed/cleanup
+expect_exit 0 "$PROGRAM" show failed --to "at:$logged" --last 1m
+expect_text out '  cause'
+expect_no_text out 'changed  cleanup'
+expect_text out "Note: the log's clock"
+expect_exit 0 "$PROGRAM" before failed "at:$logged" modified:cleanup
+
 # A stand-in for `stat`, which is run between the two looks, plays a job that's still writing.
 mkdir busy bin
 touch busy/log busy/quiet busy/scratch
