@@ -58,6 +58,14 @@ spec fn is_review_of(folder: Path, review: Review) -> Bool {
 
 fn show(folder: Path, options: Options) -> u8 {
   claim before report.write(review, _, _) { is_review_of(folder, review) }
+  claim before report.write(review, narrowed, _) {
+    last requests.parse(typed) returned request
+      and typed == options
+      and last Narrowing.new(of, asked) returned made
+      and identical(of, review)
+      and (asked, made) == (request, narrowed)
+  }
+
   claim if succeeds { (result == 2) == (report.write.calls.size == 0) }
   claim if succeeds and result != 2 {
     last scan.scan returned found and result == if found.unread.is_empty() { 0 } else { 1 }

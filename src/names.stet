@@ -26,6 +26,8 @@ pub fn parse(typed: Str) -> Name? {
 
 // Whether `name` is `outer`, or is beneath it.
 pub fn covers(outer: Str, name: Str) -> Bool {
+  claim result == (outer == "." or name == outer or name.bytes.starts_with(outer.bytes + ['/']))
+
   outer == top or name == outer or (name.get(outer.size) == '/' and name.starts_with(outer))
 }
 

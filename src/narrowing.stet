@@ -2,7 +2,7 @@
 import ./evidence { File }
 import ./requests { Refusal, Request }
 import ./review { Event, Review }
-import ./times { Span }
+import ./times { Span, Stamp }
 import ./whens { Dated, NotFound, When }
 
 // A bound as it was asked for, and as the evidence dates it.
@@ -16,8 +16,51 @@ pub type Narrowing {
   pub readonly shown_as: List<Str?>,
   pub readonly is_asked_for: Bool,
 }
+  claim @from is none or @last is none
+
+spec fn asks_for(request: Request, file: File) -> Bool {
+  request.passes(file.name) or any name in file.other_names { request.passes(name) }
+}
+
+// Whether the bounds could really have been at `start` and `end`, with `moment` between them.
+spec fn could_hold(request: Request, review: Review, start: i128, moment: i128, end: i128) -> Bool {
+  (if request.from is some(when) { when.could_be_at(review, start) and start <= moment })
+    and (if request.to is some(when) { when.could_be_at(review, end) and moment <= end })
+    and if request.last is some(span) { end - span <= moment }
+}
+
+spec fn is_bound_for(bound: Bound?, asked: When?, review: Review) -> Bool {
+  when = asked else return bound is none
+  bound is some(found) and when.means(review, found.dated) and when.is_at_face_value(review)
+}
 
 pub fn Narrowing.new(review: Review, request: Request) -> Narrowing {
+  // No event of a file that was asked for is hidden if it could have happened within the bounds.
+  claim every index, file in review.found.files, stamp: Stamp, start: i128, moment: i128, end: i128 {
+    if review.event(index, stamp) returns known {
+      if succeeds
+          and asks_for(request, file)
+          and review.could_be_at(file, stamp, moment)
+          and could_hold(request, review, start, moment, end) {
+        known is some(event) and result.shows(event)
+      }
+    }
+  }
+
+  // The bounds are those that were asked for, and neither is in doubt.
+  claim if succeeds {
+    is_bound_for(result.from, request.from, review)
+      and is_bound_for(result.to, request.to, review)
+      and result.last == request.last
+  }
+
+  // Just the files that were asked for have a name to be shown under.
+  claim if succeeds {
+    result.shown_as.size == review.found.files.size and every index, file in review.found.files {
+      (result.shown_as[index] is not none) == asks_for(request, file)
+    }
+  }
+
   for name in request.only + request.skip {
     if not review.found.came_across(name) { fail NotFound { name } }
   }
@@ -44,6 +87,9 @@ fn bound_at(review: Review, option: Str, when: When) -> Bound {
 }
 
 fn first_passing(file: File, request: Request) -> Str? {
+  claim (result is not none) == asks_for(request, file)
+  claim if result is some(name) { file.has_name(name) and request.passes(name) }
+
   if request.passes(file.name) { return file.name }
   try file.other_names.first_where(name => request.passes(name))
 }
@@ -56,6 +102,16 @@ pub fn Narrowing.earliest(self) -> i128? {
 
 // A time that's in doubt is judged at face value.
 pub fn Narrowing.shows(self, event: Event) -> Bool {
+  // Nothing is shown that's certainly outside a bound, or whose file doesn't pass.
+  claim if result {
+    @shown_as[event.file] is not none
+      and (if @from is some(start) { not event.window.precedes(start.dated.window()) })
+      and if @to is some(end) {
+        not end.dated.window().precedes(event.window)
+          and if @last is some(span) { event.window.latest + span >= end.dated.window().earliest }
+      }
+  }
+
   is_too_early = @earliest() is some(start) and event.window.latest < start
   is_too_late = @to is some(end) and end.dated.window().precedes(event.window)
   @shown_as[event.file] is not none and not is_too_early and not is_too_late
@@ -65,6 +121,10 @@ pub fn Narrowing.shows(self, event: Event) -> Bool {
 pub data Tally { left_out: Size, total: Size, in_doubt: Size }
 
 pub fn Narrowing.tally(self, events: [Event]) -> Tally {
+  // Each event is either shown or counted as left out.
+  claim result.total == events.size
+  claim events.filter(event => @shows(event)).size + result.left_out == result.total
+
   Tally {
     left_out: events.count(event => not @shows(event)),
     total: events.size,

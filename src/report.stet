@@ -12,6 +12,16 @@ import ./timeline { Timeline }
 import ./times { Stamp }
 
 pub fn write<E>(review: Review, narrowed: Narrowing, print: fn(Str) fails E) {
+  // The timeline and the count of what's left out are of the same events, narrowed the same way.
+  claim before print_timeline(_, used, _, _) { used == narrowed }
+  claim before print_tally(tally, _) {
+    last print_timeline(_, _, printed, _) returned _ and tally == narrowed.tally(printed.events)
+  }
+
+  claim if succeeds {
+    print_timeline.calls.size == 1 and (print_tally.calls.size == 1) == narrowed.is_asked_for
+  }
+
   print_clocks(review, print)
   print_bounds(narrowed, print)
   arranged = timeline.of(review)
