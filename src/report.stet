@@ -111,8 +111,8 @@ fn print_timeline<E>(
   for index, step in steps {
     shown = step.filter(event => narrowed.shows(event))
     if is_neighbor_shown and not shown.is_empty() { print_silence(steps[index - 1], step, print) }
-    previous = print_step(review, narrowed, index + 1, shown, previous, print)
     is_neighbor_shown = not shown.is_empty()
+    previous = print_step(review, narrowed, index + 1, shown, previous, print)
   }
 }
 
@@ -130,13 +130,13 @@ fn print_step<E>(
   review: Review,
   narrowed: Narrowing,
   number: Int,
-  step: [Event],
+  take events: List<Event>,
   previous: times.Instant?,
   print: fn(Str) fails E,
 ) -> times.Instant? {
-  if step.is_empty() { return previous }
+  if events.is_empty() { return previous }
 
-  events = step.sorted_by(event => (event.at, event.file, Int(event.stamp)))
+  events.sort_by(event => (event.at, event.file, Int(event.stamp)))
 
   // A file's events that have the very same time and doubt share a row.
   rows = events
