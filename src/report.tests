@@ -371,7 +371,7 @@ test "a narrowed report has just the full one's events that pass, and counts the
   only: List<Place>,
   skip: Place?,
 ) {
-  var files = Place.all.map(place => written(place.name, night))
+  var files = [written(".", night)] + Place.all.map(place => written(place.name, night))
   for index, (born, modified, changed, place, link) in lives {
     made =
       file("{place}/{index}", born.map(beat => at_beat(beat)), at_beat(modified), at_beat(changed))
@@ -401,7 +401,10 @@ test "a narrowed report has just the full one's events that pass, and counts the
   var expected = List<Shown>(), in_doubt = 0
   for row in full {
     owner = files.first_where(made => made.name == row.name) else panic("a row has a file")
-    passing = owner.names().filter(name => kept_places.any(place => place.name == name.cut('/').0))
+    passing = owner.names().filter(name => {
+      (name == "." and only.is_empty()) or kept_places.any(place => place.name == name.cut('/').0)
+    })
+
     if kept_times.has(row.time) and passing.first() is some(name) {
       expected.push(Shown { ..row, name })
     } else if row.mark != "" {
