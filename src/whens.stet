@@ -44,6 +44,12 @@ pub fn expected_form(typed: Str) -> Text {
 pub type Dated = event(Event) | moment(Stretch)
 
 pub fn Dated.window(self) -> Window {
+  // An event keeps its margin, and a moment gets none.
+  claim if self is :event(event) { result == event.window }
+  claim if self is :moment(stretch) {
+    (result.earliest, result.latest) == (stretch.first, stretch.last)
+  }
+
   match self {
     :event(event) => event.window
     :moment(stretch) => stretch.window()
