@@ -1,11 +1,10 @@
 # Notes
 
 ## Open questions
-- Narrowing can leave out the middle of a chain, so that no two of the step's remaining rows are
-  tied. Is that still a "chain"? For now it is: the heading says how close rows must be to be in
-  either order, which stays true.
-- When rows are left out of two neighboring steps, is "no event survives" measured between the rows
-  shown? For now it's the full report's line, since a longer silence would deny events that exist.
+- May `--output` save inside the folder under review? The ticket allows any path, but that would
+  change the folder's times, against rule 1. For now it's refused with exit code 2, however the path
+  gets there. So is a FILE that's a hard link to a file in the folder, or that may be one, because
+  it has several names and part of the folder couldn't be read.
 
 ## Rules that must always hold
 1. Looking at my folder never breaks another program's lease on a file, whenever it was taken, and
@@ -25,6 +24,9 @@
 9. Narrowing never hides an event of a file I asked for that, at face value, could have happened
    within my bounds.
 10. Each event is either counted as left out, or shown with the full report's step, time and mark.
+11. When `show` with `--output` exits with 0 or 1, FILE holds exactly the report that would have
+    been printed.
+12. A command that's refused never costs me an earlier report.
 
 ## Other rules
 - "Modified" means the last write that Linux dated. Mapped and long writes get no caution.
@@ -67,4 +69,10 @@
   which is the full report's. Its other names are all listed, even those that don't pass.
 - A file with any row shown gets all of its oddities, even one about a time that's left out.
 - "Every birth time is unknown" is said of the whole folder, however the report is narrowed.
-- Any option brings the `Left out:` line, even if nothing is. Its "in doubt" counts those left out.
+- Any option but `--output` brings the `Left out:` line, even if nothing is. Its "in doubt" counts
+  those left out.
+- What remains of a chain after narrowing is still called a chain, even if no two rows are tied.
+- "No event survives" gives the full report's silence, however the report is narrowed.
+- The FILE of `--output` can't be a pipe or a device, even /dev/null or /dev/stdout, since it
+  wouldn't hold the report. `-` is a file's name like any other.
+- If FILE is a symbolic link, the report goes where it leads, and the link stays.
