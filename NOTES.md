@@ -76,3 +76,5 @@
 - The FILE of `--output` can't be a pipe or a device, even /dev/null or /dev/stdout, since it
   wouldn't hold the report. `-` is a file's name like any other.
 - If FILE is a symbolic link, the report goes where it leads, and the link stays.
+- If the disk fails to sync FILE's folder once the new report is in place, that's a warning on
+  standard error and not exit code 2, since the earlier report is already gone.

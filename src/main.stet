@@ -8,6 +8,7 @@ import unix { FileInfo }
 import ./answers
 import ./names
 import ./narrowing { Narrowing }
+import ./outputs { Output }
 import ./questions { Verdict }
 import ./report
 import ./requests { Options, Refusal }
@@ -16,8 +17,8 @@ import ./scan
 import ./whens { NotFound, When }
 
 // Looking changes nothing: the program only reads, apart from running the one `stat` command that
-// package.stet allows.
-claim never uses files except [files.read, exec.run]
+// package.stet allows, and saving the report.
+claim never uses files except [files.read, exec.run, outputs.save]
 
 // Even opening a file to read would break a lease on it. These calls open only folders.
 claim never uses files except [
@@ -28,6 +29,7 @@ claim never uses files except [
   FileInfo.stat_of,
   FileInfo.id_of,
   exec.run,
+  outputs.save,
 ]
 
 // Reconstructs the order of events in a failed job's folder from its files' timestamps.
@@ -36,7 +38,8 @@ claim never uses files except [
 // A moment from a log is written at:2027-01-06T03:15:07.250+01:00, and needs its zone.
 // `before` exits with 0 for yes, 1 for no, and 3 for a tie or if the evidence can't tell.
 type Command =
-  | show(folder: cli.File, Options)  // lay out the timeline, with its oddities and gaps
+  // lay out the timeline, with its oddities and gaps
+  | show(folder: cli.File, Options, Output)
   // ask whether one event preceded another, or a moment
   | before(folder: cli.File, first: Text, second: Text)
 
@@ -56,7 +59,7 @@ spec fn is_review_of(folder: Path, review: Review) -> Bool {
   last scan.scan(scanned) returned found and scanned == folder and identical(review.found, found)
 }
 
-fn show(folder: Path, options: Options) -> u8 {
+fn show(folder: Path, options: Options, output: Output) -> u8 {
   claim before report.write(review, _, _) { is_review_of(folder, review) }
   claim before report.write(review, narrowed, _) {
     last requests.parse(typed) returned request
@@ -80,7 +83,7 @@ fn show(folder: Path, options: Options) -> u8 {
     })
   }
 
-  io.with_stdout(add => report.write(review, narrowed, line => add("{line}\n")))
+  output.send(add => report.write(review, narrowed, line => add("{line}\n")))
   if review.found.unread.is_empty() { 0 } else { partly_read }
 }
 
@@ -154,9 +157,12 @@ fn main() -> u8 {
 
   command = cli.read<Command>("timeline", reject_repeats: true) catch e { return cli.report(e) }
   match command {
-    :show(folder, options) => show(folder.path(), options)
+    :show(folder, options, output) => show(folder.path(), options, output)
     :before(folder, first, second) => before(folder.path(), first, second)
   } catch e {
-    io.report(trouble, "timeline: {e}")
+    match e {
+      Refusal(refusal) => complain(refusal.message)
+      io.Error(cause) => io.report(trouble, "timeline: {cause}")
+    }
   }
 }

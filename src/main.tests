@@ -1,6 +1,6 @@
 // These tests run the real main on a simulated machine.
 import exec { Exec }
-import server/scenarios { CommandResult, run_command, start_command, wait, write_file }
+import server/scenarios { CommandResult, read_file, run_command, start_command, wait, write_file }
 
 with scenarios
 
@@ -193,5 +193,101 @@ test "--last takes one span, and needs --to without --from" {
     for span in ["90", "1.5m", "-5s"] {
       expect_refusal("show job --last {span} --to changed:.", "--last {span}")
     }
+  })
+}
+
+test "--output saves just what would have been printed, with the same exit code" {
+  is_partly_read = each(false, true)
+  with_job(() => {
+    if is_partly_read {
+      scenarios.main_host().edit_disk(disk => disk.denied = ["job/logs"])
+    }
+
+    // The first report makes the file, and the others replace it.
+    for options in [
+      "",
+      "--only logs",
+      "--skip logs --from changed:in.csv",
+      "--to at:2001-01-01T03:15:07Z --last 90s",
+    ] {
+      expect run_command("show job {options} --output report.txt")
+        == CommandResult { exit_code: if is_partly_read { 1 } else { 0 } }
+      expect read_file("report.txt") == run_command("show job {options}").stdout
+    }
+  })
+}
+
+test "a command that's refused leaves FILE as it was, or absent" {
+  with_job(() => {
+    write_file("report.txt", "earlier")
+    for (command, culprit) in [
+      ("show gone", "gone"),
+      ("show job --only logs/missing", "logs/missing"),
+      ("show job --onyl logs", "--onyl"),
+      ("show job --last 1m", "--last needs --to"),
+      ("show job --from born:in.csv", "--from born:in.csv"),
+      ("show job --from at:2002-01-01T00:00:00Z --to at:2001-01-01T00:00:00Z", "--from"),
+      ("show job --output new.txt", "--output was given twice"),
+      ("before job changed:. changed:in.csv", "--output"),
+    ] {
+      for file in ["report.txt", "new.txt"] { expect_refusal("{command} --output {file}", culprit) }
+      expect read_file("report.txt") == "earlier" and read_file("new.txt") is none
+    }
+  })
+}
+
+test "a FILE that can't be saved is named, with the reason" {
+  with_job(() => {
+    write_file("saved/old.txt", "earlier")
+    expect_refusal("show job --output ''", "--output can't be empty")
+    expect_refusal("show job --output nowhere/report.txt", "nowhere/report.txt: no such file")
+    expect_refusal("show nowhere", "no such file")
+    expect_refusal("show job --output 'no\u{200b}where/a'", `$'no\xe2\x80\x8bwhere/a': no such`)
+    expect_refusal("show job --output saved", "saved: it's a folder")
+
+    scenarios.main_host().edit_disk(disk => disk.free_bytes = 100)
+    expect_refusal("show job --output saved/old.txt", "saved/old.txt: the disk is full")
+    expect read_file("saved/old.txt") == "earlier"
+  })
+}
+
+// A failing disk has the next test. This check would want exit code 2 when the very last sync
+// fails, but by then the earlier report is gone.
+test "a kill or a power cut leaves the earlier report or all of the new one" {
+  with_job(() => {
+    write_file("report.txt", "earlier")
+    scenarios.check_all_or_nothing("show job --output report.txt", except: [:error])
+  })
+}
+
+test "wherever the disk fails, the exit code says which report FILE holds" {
+  failing = each(0..12)
+  with_job(() => {
+    write_file("report.txt", "earlier")
+    printed = run_command("show job").stdout
+    scenarios.main_host().edit_disk(disk => disk.failing_changes = [failing])
+    saved = run_command("show job --output report.txt")
+    held = read_file("report.txt")
+    expect (saved.exit_code == 2 and held == "earlier")
+      or (saved.exit_code == 0 and held == printed)
+    expect saved.stdout == ""
+  })
+}
+
+test "a report whose new name can't be synced is saved, with a warning" {
+  with_job(() => {
+    scenarios.main_host().edit_disk(disk => disk.syncs_before_failure = 1)
+    saved = run_command("show job --output report.txt")
+    expect saved.exit_code == 0 and saved.stderr.contains("a power cut may undo that")
+    expect read_file("report.txt") == run_command("show job").stdout
+  })
+}
+
+test "two runs that save to one FILE leave one whole report" {
+  with_job(() => {
+    scenarios.check_concurrent(
+      "show job --output report.txt",
+      "show job --only logs --output report.txt",
+    )
   })
 }

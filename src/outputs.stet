@@ -1,0 +1,34 @@
+// Sends the report to standard output, or to the file that --output names.
+import cli
+import file_changes
+import io
+import ./requests { Refusal }
+
+pub data Output {
+  file: cli.Setting?,  // save the report to FILE, outside FOLDER, instead of printing it
+} where file?.text() != "", "--output can't be empty"
+
+pub Output is cli.Cli { file as "--output FILE" }
+
+// Fails with a Refusal if what `fill` adds can't be saved.
+pub fn Output.send(self, fill: fn(fn([u8]) fails io.Error) fails io.Error) {
+  file = @file else return io.with_stdout(fill)
+  save("{file.setting()}", fill) catch e { fail Refusal("--output", file.text(), "{e.reason}") }
+}
+
+// Replaces the file all at once. Unlike `io.save_with`, it never fails after the old one is gone.
+pub fn save(path: Path, fill: fn(fn([u8]) fails io.Error) fails io.Error) {
+  // A pipe or a device wouldn't hold the report.
+  if io.stat(path) is some(found) and found.kind is not :file | :folder {
+    fail io.error(path, :not_file)
+  }
+
+  file_changes.save_by_writer(path, durable: false, draft => {
+    fill(bytes => draft.add(bytes))
+    draft.sync()
+  })
+
+  io.sync_parent(path) catch e {
+    Log.line("timeline: the report was saved, but a power cut may undo that: {e.reason}")
+  }
+}
