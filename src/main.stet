@@ -9,6 +9,7 @@ import ./answers
 import ./names
 import ./narrowing { Narrowing }
 import ./outputs { Output }
+import ./places
 import ./questions { Verdict }
 import ./report
 import ./requests { Options, Refusal }
@@ -29,6 +30,7 @@ claim never uses files except [
   FileInfo.stat_of,
   FileInfo.id_of,
   exec.run,
+  places.locate,
   outputs.save,
 ]
 
@@ -83,7 +85,7 @@ fn show(folder: Path, options: Options, output: Output) -> u8 {
     })
   }
 
-  output.send(add => report.write(review, narrowed, line => add("{line}\n")))
+  output.send(folder, review.found, add => report.write(review, narrowed, line => add("{line}\n")))
   if review.found.unread.is_empty() { 0 } else { partly_read }
 }
 

@@ -251,6 +251,22 @@ test "a FILE that can't be saved is named, with the reason" {
   })
 }
 
+test "a report isn't saved inside the folder under review" {
+  with_job(() => {
+    printed = run_command("show job").stdout
+    for file in ["job/report.txt", "job/in.csv", "./job/logs/new", "job/logs/../new"] {
+      expect_refusal("show job --skip logs --output {file}", "{file}: it's inside the folder")
+    }
+
+    expect_refusal("show . --output report.txt", "report.txt: it's inside the folder")
+    for file in ["job.txt", "job/../report.txt"] {
+      expect run_command("show job --output {file}") == CommandResult { exit_code: 0 }
+    }
+
+    expect run_command("show job").stdout == printed
+  })
+}
+
 // A failing disk has the next test. This check would want exit code 2 when the very last sync
 // fails, but by then the earlier report is gone.
 test "a kill or a power cut leaves the earlier report or all of the new one" {

@@ -2,6 +2,8 @@
 import cli
 import file_changes
 import io
+import ./evidence { Evidence }
+import ./places
 import ./requests { Refusal }
 
 pub data Output {
@@ -10,10 +12,25 @@ pub data Output {
 
 pub Output is cli.Cli { file as "--output FILE" }
 
-// Fails with a Refusal if what `fill` adds can't be saved.
-pub fn Output.send(self, fill: fn(fn([u8]) fails io.Error) fails io.Error) {
+// Fails with a Refusal if what `fill` adds can't be saved, or if that would change the `reviewed`
+// folder, whose scan is `found`.
+pub fn Output.send(
+  self,
+  reviewed: Path,
+  found: Evidence,
+  fill: fn(fn([u8]) fails io.Error) fails io.Error,
+) {
   file = @file else return io.with_stdout(fill)
-  save("{file.setting()}", fill) catch e { fail Refusal("--output", file.text(), "{e.reason}") }
+  path: Path = "{file.setting()}"
+  {
+    if places.locate(path, reviewed).clash_with(found) is some(clash) {
+      fail Refusal("--output", file.text(), clash.reason)
+    }
+
+    save(path, fill)
+  } catch io.Error(cause) {
+    fail Refusal("--output", file.text(), "{cause.reason}")
+  }
 }
 
 // Replaces the file all at once. Unlike `io.save_with`, it never fails after the old one is gone.

@@ -36,6 +36,10 @@ shown = run("show", "job")
 assert shown.returncode == 0, shown.stderr
 assert "altered" not in shown.stdout
 
+saved = run("show", "job", "--output", "report.txt")
+assert (saved.returncode, saved.stdout) == (0, ""), saved.stderr
+assert open("report.txt").read() == run("show", "job").stdout
+
 rows = [line for line in shown.stdout.splitlines() if line.startswith("    2")]
 entries = 1 + (FILES + 999) // 1000 + FILES + LINKS + DEPTH + 1
 has_births = subprocess.check_output(["stat", "--format=%W", "job"]).strip() != b"0"
