@@ -34,6 +34,9 @@ claim never uses files except [
   outputs.save,
 ]
 
+// Every save is first checked not to touch the folder.
+claim never uses outputs.save except [Output.send]
+
 // Reconstructs the order of events in a failed job's folder from its files' timestamps.
 //
 // An event is born:NAME, modified:NAME or changed:NAME, where NAME is a path inside FOLDER.
@@ -71,6 +74,15 @@ fn show(folder: Path, options: Options, output: Output) -> u8 {
       and (asked, made) == (request, narrowed)
   }
 
+  // A save is checked against this folder's scan, and a refused command never gets that far.
+  claim before Output.send(_, reviewed, evidence, _) {
+    last Narrowing.new(of, _) returned _
+      and is_review_of(folder, of)
+      and reviewed == folder
+      and identical(evidence, of.found)
+  }
+
+  claim (succeeds and result != 2) == (Output.send returned _)
   claim if succeeds { (result == 2) == (report.write.calls.size == 0) }
   claim if succeeds and result != 2 {
     last scan.scan returned found and result == if found.unread.is_empty() { 0 } else { 1 }
@@ -91,6 +103,8 @@ fn show(folder: Path, options: Options, output: Output) -> u8 {
 
 // The whole folder is scanned, since the clock is estimated from all of its times.
 fn before(folder: Path, first_typed: Str, second_typed: Str) -> u8 {
+  claim never uses outputs.save
+
   // The question that's asked is the one that was typed.
   claim before questions.ask(review, first, second) {
     is_review_of(folder, review)

@@ -20,6 +20,20 @@ pub fn Output.send(
   found: Evidence,
   fill: fn(fn([u8]) fails io.Error) fails io.Error,
 ) {
+  // The path that's saved to is one that was found not to clash with the folder.
+  claim before save(saved, _) {
+    last places.locate(located, folder) returned place
+      and (located, folder) == (saved, reviewed)
+      and place.clash_with(found) is none
+  }
+
+  // With a FILE, nothing is printed, and the call fails just if nothing was saved.
+  claim if @file is none {
+    save never called
+  } else {
+    io.with_stdout never called and succeeds == (save returned _)
+  }
+
   file = @file else return io.with_stdout(fill)
   path: Path = "{file.setting()}"
   {
@@ -35,6 +49,9 @@ pub fn Output.send(
 
 // Replaces the file all at once. Unlike `io.save_with`, it never fails after the old one is gone.
 pub fn save(path: Path, fill: fn(fn([u8]) fails io.Error) fails io.Error) {
+  claim succeeds == (file_changes.save_by_writer returned _)
+  claim before file_changes.save_by_writer(replaced, _, _) { replaced == path }
+
   // A pipe or a device wouldn't hold the report.
   if io.stat(path) is some(found) and found.kind is not :file | :folder {
     fail io.error(path, :not_file)

@@ -3,7 +3,7 @@
 import file_details
 import io
 import unix { FileInfo, Metadata }
-import ./evidence { Evidence, File }
+import ./evidence { Evidence, File, FileId }
 
 // Where a path leads, once its links are followed. `is_within` goes by the path, so it also covers
 // what the scan couldn't read. `parent` gives away a folder that's mounted in a second place.
@@ -11,6 +11,14 @@ pub data Place { is_within: Bool, parent: Metadata, replaced: Metadata? }
 
 // Opens nothing but a folder.
 pub fn locate(path: Path, reviewed: Path) -> Place {
+  claim never uses files except [
+    file_details.resolve_link,
+    FileInfo.open_parent,
+    FileInfo.stat,
+    FileInfo.stat_of,
+    io.is_within,
+  ]
+
   target = file_details.resolve_link(path)  // `is_within` wouldn't follow a link to a missing file.
   parent = match FileInfo.open_parent(target, :read) {
     :ok(opened) => file_details.metadata_of(opened)
@@ -30,7 +38,26 @@ pub table Clash | reason: Str {
   maybe_linked  | "it has another hard link, which may be in what couldn't be read of the folder"
 }
 
+spec fn Place.touches(self, id: FileId) -> Bool {
+  (id.device, id.inode) == (@parent.device, @parent.inode)
+    or (@replaced is some(file) and (id.device, id.inode) == (file.device, file.inode))
+}
+
 pub fn Place.clash_with(self, found: Evidence) -> Clash? {
+  // Nothing that the scan left in the folder is written in or replaced.
+  claim if result is none {
+    not @is_within and every file in found.files {
+      file.disturbance == :vanished or not @touches(file.status.id)
+    }
+  }
+
+  // A place that's known to be apart from the folder is never refused.
+  claim if result is not none {
+    @is_within
+      or (any file in found.files { @touches(file.status.id) })
+      or (@replaced is some(old_report) and old_report.links > 1 and not found.unread.is_empty())
+  }
+
   if @is_within or found.files.any(file => is_still(file, @parent)) { return :inside }
 
   replaced = try @replaced
