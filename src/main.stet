@@ -1,4 +1,4 @@
-// timeline show FOLDER
+// timeline show FOLDER [--output FILE]
 // timeline before FOLDER FIRST SECOND
 import cli
 import exec
@@ -41,6 +41,7 @@ claim never uses outputs.save except [Output.send]
 //
 // An event is born:NAME, modified:NAME or changed:NAME, where NAME is a path inside FOLDER.
 // A moment from a log is written at:2027-01-06T03:15:07.250+01:00, and needs its zone.
+// `show --output FILE` saves the report, and leaves FILE as it was after any error.
 // `before` exits with 0 for yes, 1 for no, and 3 for a tie or if the evidence can't tell.
 type Command =
   // lay out the timeline, with its oddities and gaps

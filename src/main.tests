@@ -307,3 +307,11 @@ test "two runs that save to one FILE leave one whole report" {
     )
   })
 }
+
+test "the help describes --output" {
+  with_job(() => {
+    for command in ["--help", "show --help"] {
+      expect run_command(command).stdout.contains("--output FILE")
+    }
+  })
+}
