@@ -52,11 +52,6 @@ pub fn save(path: Path, fill: fn(fn([u8]) fails io.Error) fails io.Error) {
   claim succeeds == (file_changes.save_by_writer returned _)
   claim before file_changes.save_by_writer(replaced, _, _) { replaced == path }
 
-  // A pipe or a device wouldn't hold the report.
-  if io.stat(path) is some(found) and found.kind is not :file | :folder {
-    fail io.error(path, :not_file)
-  }
-
   file_changes.save_by_writer(path, durable: false, draft => {
     fill(bytes => draft.add(bytes))
     draft.sync()

@@ -9,7 +9,7 @@ import ./evidence { Evidence, File, FileId }
 // what the scan couldn't read. `parent` gives away a folder that's mounted in a second place.
 pub data Place { is_within: Bool, parent: Metadata, replaced: Metadata? }
 
-// Opens nothing but a folder.
+// Opens nothing but a folder. Fails if what's at `path` couldn't hold a report, as a pipe can't.
 pub fn locate(path: Path, reviewed: Path) -> Place {
   claim never uses files except [
     file_details.resolve_link,
@@ -19,17 +19,18 @@ pub fn locate(path: Path, reviewed: Path) -> Place {
     io.is_within,
   ]
 
+  replaced = file_details.metadata(path, follow: true)
+  if replaced is some(file) and file.kind != :file {
+    fail io.error(path, if file.kind == :folder { :is_folder } else { :not_file })
+  }
+
   target = file_details.resolve_link(path)  // `is_within` wouldn't follow a link to a missing file.
   parent = match FileInfo.open_parent(target, :read) {
     :ok(opened) => file_details.metadata_of(opened)
     :failed(reason) => fail io.error(path, reason)
   }
 
-  Place {
-    is_within: io.is_within(target, reviewed),
-    parent,
-    replaced: file_details.metadata(path, follow: true),
-  }
+  Place { is_within: io.is_within(target, reviewed), parent, replaced }
 }
 
 pub table Clash | reason: Str {

@@ -65,7 +65,8 @@ expect_refusal("--output", "job", "--output", "a.txt", "--output", "b.txt")
 expect_refusal("--output", "job", "--output", "--only=out")
 expect_unsaved("nowhere/report.txt", "no such file or folder")
 expect_unsaved("report.txt/a", "it isn't a folder")
-expect_unsaved("saved", "it's a folder")
+for file in ["saved", "saved/", "."]:
+    expect_unsaved(file, "it's a folder")
 expect_unsaved("loop", "the path or the operation is invalid")
 for file in ["pipe", "/dev/null", "/dev/stdout"]:
     expect_unsaved(file, "it's a pipe, a socket or a device")
