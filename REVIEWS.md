@@ -56,3 +56,59 @@ Each was seen, and none is counted as a bug.
 - 300,000 altered files, 100,000 folders and 3,000 levels, each in about 3 s or less.
 
 Not tried: FAT, network disks, second mounts, other kernel ticks, power cuts or setting the clock.
+
+## 2027-01-06, at a2253b7
+A second look at the same code, so the bug above still stands.
+
+### Bug, minor: a folder that's removed after the walk has listed it isn't reported
+This is a job that's still cleaning up when the failure hook runs:
+
+    mkdir -p job/inputs job/work && echo x > job/work/core
+    (cd job/inputs && seq 200000 | xargs touch)
+    tmp/main show job > report & sleep 0.15; rm -r job/work; wait $!
+
+The `rm` has to come while the first walk is in `inputs`. It did in 10 runs of 10. Under `strace`,
+the walk listed `work`, and later failed to fetch its status.
+
+**Right answer:** the report names `work`, as changed during the scan or as unread. Rule 6 of
+NOTES.md says that "whatever couldn't be read is listed", and no other rule excepts a removed
+folder. If `work` is a regular file, the same steps give "work couldn't be read: no such file or
+folder" and exit code 1.
+
+**What it did:** it exited with 0, and `work` was nowhere in the report. The only sign was that `./`
+was marked as changed during the scan.
+
+### Gaps that could hurt, for the owner to decide
+Each was seen, and none is counted as a bug.
+- **`before` doesn't say that a name is a symbolic link.** Link `latest.log` to `run.log`, write
+  `out`, and then append to `latest.log`. `before job modified:latest.log modified:out` gives a
+  plain yes. That's true of the link, but only `show` says that it is one.
+- **A write hides a removal beside it.** `rm out/part; echo cleaned >> out/log` brings no gap about
+  `out/`, where the `rm` alone does. Without `stat`, one file that's left in the folder hides it too.
+  README.md promises "folders from which something seems to have been removed", with neither limit.
+- **A job's own `stat` is run,** if a full path to its folder comes first in PATH, as it might in a
+  hook that inherits the job's environment. One that appended to the job's log did so twice, against
+  rule 1. A relative entry in PATH is skipped.
+- **If FILE is a link into another folder, the wrong folder is synced.** `strace` shows the rename in
+  the target's folder, and then a sync of the link's. So a power cut could presumably bring back the
+  earlier report after exit code 0, with no warning. No power cut was tried.
+
+### Also seen, and not counted
+- `show /proc/PID/cwd`, `show /dev/fd/7` and `--output /dev/fd/3` say "access is denied", even to
+  root. Nothing is lost.
+- `before job born:log -h` prints the help and exits with 0, which a script would read as yes.
+
+### Tried, with nothing else found
+- A hook's surroundings: no environment, odd PATHs and locales, SIGCHLD ignored, all signals blocked,
+  closed standard streams, a removed working directory, one processor, and low limits on the stack
+  and on open files. Each saved the same report, or exited with 2 and kept the earlier one.
+- SIGINT, SIGTERM and SIGHUP at six points of a run. The earlier report stayed, and the next save
+  removed the draft. A full or closed standard output gives exit code 2. FILE keeps another user's
+  ownership, its mode and its extended attributes.
+- Every Unicode character and 17,000 pairs of bytes, in 100,000 names that bash read back in two
+  locales. 278 odd names as a subfolder, as FOLDER and as FILE. Names that look like options.
+- `O_TMPFILE`, `O_DIRECT`, `sendfile`, `splice`, exchanged folders, SQLite, git, gcc, `strip` and
+  `sed -i`, on ext4 and tmpfs: no mark and no gap. None of 500 writes just before a scan was marked.
+- 60,000 files with six names each, in 2 s, and 1,000 levels with a branch of 34 at each, in 7 s.
+
+Not tried: overlay file systems, and what the first review left untried.
