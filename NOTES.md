@@ -1,10 +1,7 @@
 # Notes
 
 ## Open questions
-- May `--output` save inside the folder under review? The ticket allows any path, but that would
-  change the folder's times, against rule 1. For now it's refused with exit code 2, however the path
-  gets there. So is a FILE that's a hard link to a file in the folder, or that may be one, because
-  it has several names and part of the folder couldn't be read.
+None.
 
 ## Rules that must always hold
 1. Looking at my folder never breaks another program's lease on a file, whenever it was taken, and
@@ -73,6 +70,9 @@
   those left out.
 - What remains of a chain after narrowing is still called a chain, even if no two rows are tied.
 - "No event survives" gives the full report's silence, however the report is narrowed.
+- A FILE inside the folder is refused with exit code 2, however the path gets there. So is one
+  that's a hard link to a file in the folder, or that may be one, because it has several names and
+  part of the folder couldn't be read.
 - The FILE of `--output` can't be a pipe or a device, even /dev/null or /dev/stdout, since it
   wouldn't hold the report. `-` is a file's name like any other.
 - If FILE is a symbolic link, the report goes where it leads, and the link stays.
