@@ -6,7 +6,8 @@ None.
 ## Rules that must always hold
 1. Looking at my folder never breaks another program's lease on a file, whenever it was taken, and
    never changes a modification, change or birth time. No regular file in it is ever opened: I'd
-   rather lose a birth time.
+   rather lose a birth time. Saving a report changes no file in it, however FILE, or a link on the
+   way to FILE, is switched during the run.
 2. I'm never told that one event came before another when they're too close to separate. An event
    and a moment that are too close to separate are never put in order either.
 3. A time is called altered only when ordinary writing with a steady clock couldn't have produced

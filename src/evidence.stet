@@ -68,7 +68,12 @@ pub data Unread { name: Name, reason: FsError }
 // When the scan ran, by this machine's clock.
 pub data Period { started: Instant, ended: Instant }
 
-pub data Evidence { files: List<File>, unread: List<Unread>, period: Period }
+pub data Evidence {
+  files: List<File>,
+  unread: List<Unread>,
+  period: Period,
+  real_path: Text? = none,  // where the folder was as the scan ended, if the system could say
+}
 
 // A name that was listed counts, even if it couldn't be examined.
 pub fn Evidence.came_across(self, name: Str) -> Bool {

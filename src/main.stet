@@ -19,7 +19,7 @@ import ./whens { NotFound, When }
 
 // Looking changes nothing: the program only reads, apart from running the one `stat` command that
 // package.stet allows, and saving the report.
-claim never uses files except [files.read, exec.run, outputs.save]
+claim never uses files except [files.read, exec.run, places.locate, outputs.save]
 
 // Even opening a file to read would break a lease on it. These calls open only folders.
 claim never uses files except [
@@ -29,6 +29,7 @@ claim never uses files except [
   FileInfo.stat,
   FileInfo.stat_of,
   FileInfo.id_of,
+  FileInfo.real_path_of,
   exec.run,
   places.locate,
   outputs.save,

@@ -1,5 +1,7 @@
 // These tests run the real main on a simulated machine.
 import exec { Exec }
+import file_details
+import unix { FileControl }
 import server/scenarios { CommandResult, read_file, run_command, start_command, wait, write_file }
 
 with scenarios
@@ -248,6 +250,19 @@ test "a FILE that can't be saved is named, with the reason" {
     scenarios.main_host().edit_disk(disk => disk.free_bytes = 100)
     expect_refusal("show job --output saved/old.txt", "saved/old.txt: the disk is full")
     expect read_file("saved/old.txt") == "earlier"
+    expect not run_command("show saved").stdout.contains(".old.txt")  // No draft is left.
+  })
+}
+
+test "a report can be saved in a folder that can't be listed" {
+  with_job(() => {
+    write_file("drop/report.txt", "earlier")
+    scenarios.main_host().edit_disk(disk => {
+      with Fs, Disk, FileInfo, FileControl = edit disk { file_details.chmod("drop", 0o300) }
+    })
+
+    expect run_command("show job --output drop/report.txt") == CommandResult { exit_code: 0 }
+    expect read_file("drop/report.txt") == run_command("show job").stdout
   })
 }
 
@@ -296,6 +311,13 @@ test "a report whose new name can't be synced is saved, with a warning" {
     saved = run_command("show job --output report.txt")
     expect saved.exit_code == 0 and saved.stderr.contains("a power cut may undo that")
     expect read_file("report.txt") == run_command("show job").stdout
+  })
+}
+
+test "a disk that can't sync a folder brings no warning" {
+  with_job(() => {
+    scenarios.main_host().edit_disk(disk => disk.can_sync_folders = false)
+    expect run_command("show job --output report.txt") == CommandResult { exit_code: 0 }
   })
 }
 

@@ -2,8 +2,9 @@
 import cli
 import file_changes
 import io
+import system { Disk, FsError, OpenFile }
 import ./evidence { Evidence }
-import ./places
+import ./places { Place }
 import ./requests { Refusal }
 
 pub data Output {
@@ -20,11 +21,11 @@ pub fn Output.send(
   found: Evidence,
   fill: fn(fn([u8]) fails io.Error) fails io.Error,
 ) {
-  // The path that's saved to is one that was found not to clash with the folder.
+  // The place that's saved to is the very one that was found not to clash with the folder.
   claim before save(saved, _) {
-    last places.locate(located, folder) returned place
-      and (located, folder) == (saved, reviewed)
-      and place.clash_with(found) is none
+    any places.locate(_, folder) returned place {
+      identical(place, saved) and folder == reviewed and place.site.clash_with(found) is none
+    }
   }
 
   // With a FILE, nothing is printed, and the call fails just if nothing was saved.
@@ -35,29 +36,78 @@ pub fn Output.send(
   }
 
   file = @file else return io.with_stdout(fill)
-  path: Path = "{file.setting()}"
   {
-    if places.locate(path, reviewed).clash_with(found) is some(clash) {
+    place = places.locate("{file.setting()}", reviewed)
+    if place.site.clash_with(found) is some(clash) {
       fail Refusal("--output", file.text(), clash.reason)
     }
 
-    save(path, fill)
-  } catch io.Error(cause) {
-    fail Refusal("--output", file.text(), "{cause.reason}")
+    save(place, fill)
+  } catch e {
+    reason = match e {
+      io.Error(cause) => cause.reason
+      FsError(cause) => cause
+      Refusal(refusal) => fail refusal
+    }
+
+    fail Refusal("--output", file.text(), "{reason}")
   }
 }
 
 // Replaces the file all at once. Unlike `io.save_with`, it never fails after the old one is gone.
-pub fn save(path: Path, fill: fn(fn([u8]) fails io.Error) fails io.Error) {
-  claim succeeds == (file_changes.save_by_writer returned _)
-  claim before file_changes.save_by_writer(replaced, _, _) { replaced == path }
+pub fn save(place: Place, fill: fn(fn([u8]) fails io.Error) fails io.Error) {
+  claim succeeds == (Disk.publish returned :done)
+  claim before Disk.draft(folder, name, _, _) {
+    identical(folder, place.folder) and name == place.name.bytes
+  }
 
-  file_changes.save_by_writer(path, durable: false, draft => {
-    fill(bytes => draft.add(bytes))
-    draft.sync()
-  })
+  // None of these takes a path, so no link is followed again.
+  claim never uses files except [
+    Disk.draft,
+    Disk.open_above,
+    Disk.publish,
+    Disk.sync,
+    Disk.unlink,
+    file_changes.write_from,
+    file_changes.Writer.add,
+    file_changes.Writer.sync,
+  ]
 
-  io.sync_parent(path) catch e {
-    Log.line("timeline: the report was saved, but a power cut may undo that: {e.reason}")
+  draft = match Disk.draft(place.folder, place.name.bytes, :writable, mode: 0o666) {
+    :ok(opened) => io.File.of(opened, "{place.name}")
+    :failed(reason) => fail reason
+  }
+
+  {
+    file_changes.write_from(draft, 0, writer => {
+      fill(bytes => writer.add(bytes))
+      writer.sync()
+    })
+
+    match Disk.publish(draft.handle, even_if_canceled: false, stays_open: false) {
+      :done => {}
+      :failed(reason) => fail draft.error(reason)
+      else => fail draft.error(:other)
+    }
+  } catch e {
+    _ = Disk.unlink(draft.handle)
+    fail e
+  }
+
+  sync_names(place.folder) catch reason {
+    Log.line("timeline: the report was saved, but a power cut may undo that: {reason}")
+  }
+}
+
+// Does nothing for a folder that this user can't read, or on a disk that can't sync one.
+fn sync_names(folder: OpenFile) {
+  readable = match Disk.open_above(folder.below([]), 0) {
+    :ok(opened) => opened
+    :failed(:denied) => return
+    :failed(reason) => fail reason
+  }
+
+  if Disk.sync(readable, whole: true) is :failed(reason) and reason is not :invalid | :unsupported {
+    fail reason
   }
 }

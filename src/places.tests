@@ -33,8 +33,8 @@ fn clash(
   file.status.id.inode = scanned
   if has_vanished { file.disturbance = :vanished }
   unread: List<Unread> = if is_partly_read { [Unread { name: "out", reason: :denied }] } else { [] }
-  place = Place { is_within: false, parent: with_inode(parent), replaced }
-  place.clash_with(samples.review_of([file], unread).found)
+  site = Site { parent: with_inode(parent), parent_path: none, is_within: false, replaced }
+  site.clash_with(samples.review_of([file], unread).found)
 }
 
 test "a folder or a file that's also mounted elsewhere is known by its inode" {
@@ -54,4 +54,17 @@ test "a file with several names is refused unless they're all known to be outsid
   expect clash(other, with_inode(other, links: 2)) is none
   expect clash(other, with_inode(other, links: 2), is_partly_read: true) == :maybe_linked
   expect clash(other, with_inode(other), is_partly_read: true) is none
+}
+
+test "a folder that the scan didn't reach is known by its path" {
+  (reviewed, parent_path, is_inside) = each(
+    ("/jobs/1", "/jobs/1/new", true),
+    ("/jobs/1", "/jobs/1", true),
+    ("/jobs/1", "/jobs/12", false),
+    ("/jobs/1", "/jobs", false),
+    ("/", "/jobs", true),
+  )
+  site = Site { parent: with_inode(other), parent_path, is_within: false, replaced: none }
+  found = Evidence { ..samples.review_of([]).found, real_path: reviewed }
+  expect (site.clash_with(found) == :inside) == is_inside
 }

@@ -7,6 +7,7 @@ import ./clocks { Tick }
 import ./evidence { Evidence, Period }
 import ./inodes { Register }
 import ./looks
+import ./places
 import ./stat_tool
 import ./times { Instant }
 import ./walks { Look }
@@ -49,7 +50,12 @@ pub fn scan(folder: Path) -> Evidence {
   spec (one, two) = (first.sightings, second.sightings)
   files = looks.combine(take first.sightings, take second.sightings, period)
   proof looks.nothing_is_hidden(files, one, two, period)
-  Evidence { files, unread: Set.of(first.unread + second.unread).keys(), period }
+  Evidence {
+    files,
+    unread: Set.of(first.unread + second.unread).keys(),
+    period,
+    real_path: places.path_of(top.handle),
+  }
 }
 
 fn now() -> Instant { times.of_file_time(FileTime.of(Clock.now())) }

@@ -48,7 +48,9 @@ fcntl.fcntl(held, fcntl.F_SETLEASE, fcntl.F_WRLCK)
 time.sleep(2.1)  # This is long enough for a disk that stores whole seconds.
 untouched = show("job").stdout
 
+os.umask(0o002)
 expect_saved("report.txt")
+assert os.stat("report.txt").st_mode & 0o777 == 0o664
 assert show(".", "--only", "report.txt").returncode == 0
 os.chmod("report.txt", 0o640)
 expect_saved("report.txt", "--only", "out")
@@ -67,7 +69,8 @@ expect_unsaved("nowhere/report.txt", "no such file or folder")
 expect_unsaved("report.txt/a", "it isn't a folder")
 for file in ["saved", "saved/", "."]:
     expect_unsaved(file, "it's a folder")
-expect_unsaved("loop", "the path or the operation is invalid")
+for file in ["loop", "new/"]:
+    expect_unsaved(file, "the path or the operation is invalid")
 for file in ["pipe", "/dev/null", "/dev/stdout"]:
     expect_unsaved(file, "it's a pipe, a socket or a device")
 
