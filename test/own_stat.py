@@ -1,24 +1,88 @@
 #!/usr/bin/env python3
-"""Checks that a `stat` in the folder under review isn't run, though PATH leads to it."""
+"""Draws the environment that a failure hook inherits. No file in the folder may be run or opened."""
+import ctypes
 import os
+import random
+import shutil
+import struct
 import subprocess
 from pathlib import Path
 
 PROGRAM = os.environ["PROGRAM"]
-TOP = os.getcwd()
+STAT, TOP = shutil.which("stat"), os.getcwd()
+IN_OPEN, IN_ISDIR = 0x20, 0x4000_0000
+GAP = "stat wasn't run, because the one that PATH leads to is inside the folder"
+libc = ctypes.CDLL(None)
 
-for folder in ["job/bin", "links"]:
+# Where each entry of PATH finds a `stat` to run. A relative entry is skipped.
+ENTRIES = {
+    "/job/bin": "inside", "/alias": "inside", "/linked": "inside", "/chained": "inside",
+    "/hard": "inside", "/job2/../job/bin/": "inside",
+    "/job2": "outside", "/job/away": "outside", "/job/linked": "outside",
+    "/missing": None, "/job/data": None, "/job/nested": None, "/dangling": None,
+    "job/bin": None, "job2": None, "": None,
+}
+
+
+def write_script(path, line):
+    Path(path).write_text(f'#!/bin/sh\n{line}\nexec {STAT} "$@"\n')
+    os.chmod(path, 0o755)
+
+
+def run(env, *arguments):
+    ran = subprocess.run([PROGRAM, *arguments], env=env, capture_output=True, text=True, timeout=60)
+    assert Path("job/log").stat().st_size == 0, f"the job's stat was run under {env}"
+
+    events = os.read(watcher, 1 << 20)
+    while events:
+        _, mask, _, size = struct.unpack_from("iIII", events)
+        name, events = events[16 : 16 + size].rstrip(b"\0"), events[16 + size :]
+        assert mask & IN_ISDIR, f"{name} was opened under {env}"
+    return ran
+
+
+def check(entries, folder="job", variables={}):
+    path = ":".join(TOP + entry if entry.startswith("/") else entry for entry in entries)
+    env = {"PATH": path, **variables}
+    found = next(filter(None, map(ENTRIES.get, entries)), None)
+    shown = run(env, "show", folder)
+    assert shown.returncode == 0 and (GAP in shown.stdout) == (found == "inside"), (env, shown)
+    asked = run(env, "before", folder, "at:2001-01-01T00:00:00Z", "born:log")
+    assert asked.returncode == (0 if found == "outside" and has_births else 3), (env, asked)
+
+
+for folder in ["job/bin", "job/data", "job/linked", "job/nested/stat", "job2", "linked", "chained",
+               "hard", "dangling", "maker"]:
     os.makedirs(folder)
-Path("job/log").write_text("failed\n")
-Path("job/bin/stat").write_text(f'#!/bin/sh\necho ran >> {TOP}/job/log\n')
-os.chmod("job/bin/stat", 0o755)
-os.symlink("job/bin", "alias")
-os.symlink("../job/bin/stat", "links/stat")
+for name in ["job/log", "job/data/stat", "job/bin/libc.so.6"]:
+    Path(name).touch()
+write_script("job/bin/stat", f"echo ran >> {TOP}/job/log")
+write_script("job2/stat", "")
+os.link("job/bin/stat", "hard/stat")
+for link, target in {
+    "alias": "job/bin", "linked/stat": "../job/bin/stat", "chained/stat": "../linked/stat",
+    "job/away": "../job2", "job/linked/stat": "../../job2/stat", "dangling/stat": "../job/gone",
+    "current": "job",
+}.items():
+    os.symlink(target, link)
+has_births = subprocess.check_output([STAT, "--format=%W", "job"]).strip() != b"0"
 
-for first in ["job/bin", "alias", "links"]:
-    env = {"PATH": f"{TOP}/{first}:{os.environ['PATH']}"}
-    shown = subprocess.run([PROGRAM, "show", "job"], env=env, capture_output=True, text=True)
-    asked = subprocess.run([PROGRAM, "before", "job", "born:log", "changed:."], env=env)
-    assert Path("job/log").read_text() == "failed\n", f"the job's stat was run through {first}"
-    assert (shown.returncode, asked.returncode) == (0, 3)
-    assert "stat wasn't run" in shown.stdout
+watcher = libc.inotify_init1(os.O_NONBLOCK)
+for folder in [b"job", b"job/bin", b"job/data"]:
+    assert libc.inotify_add_watch(watcher, folder, IN_OPEN) >= 0
+
+for entry in ENTRIES:
+    check([entry, "/job2"])
+rng = random.Random(0)
+for _ in range(60):
+    check(rng.sample(list(ENTRIES), 3), rng.choice(["job", "current", f"{TOP}/job/"]))
+
+# The loader would bring the job's code into an outside `stat`.
+library = f"{TOP}/job/bin/libc.so.6"
+for name, value in [("LD_PRELOAD", library), ("LD_AUDIT", library),
+                    ("LD_LIBRARY_PATH", os.path.dirname(library))]:
+    check(["/job2"], variables={name: value})
+
+# PATH comes to lead into the folder between the two walks.
+write_script("maker/stat", f"{shutil.which('ln')} -s job/bin late; exit")
+assert GAP in run({"PATH": f"{TOP}/late:{TOP}/maker"}, "show", "job").stdout
