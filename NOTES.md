@@ -7,7 +7,7 @@ None.
 1. Looking at my folder never breaks another program's lease on a file, whenever it was taken, and
    never changes a modification, change or birth time. No regular file in it is ever opened: I'd
    rather lose a birth time. Saving a report changes no file in it, however FILE, or a link on the
-   way to FILE, is switched during the run.
+   way to FILE, is switched during the run. Fetching birth times runs no file in it.
 2. I'm never told that one event came before another when they're too close to separate. An event
    and a moment that are too close to separate are never put in order either.
 3. A time is called altered only when ordinary writing with a steady clock couldn't have produced
@@ -39,6 +39,8 @@ None.
   gaps, and at least four, fit it to within nanoseconds.
 - A time on a grid of 2 s may also have been rounded up, as Windows does on FAT.
 - Events on different disks are ordered as if their clocks agreed, with a caution that says so.
+- `stat` is looked for in PATH's absolute entries only. If the first one that can be run is inside
+  the folder, no later one is tried. A hard link to a file in the folder counts as inside.
 - A birth time of exactly zero counts as unknown.
 - When a modification time contradicts another, it's the modification time that's marked.
 - A file that changed during the scan is shown as it was first seen, and is never called altered.

@@ -72,7 +72,8 @@ pub data Evidence {
   files: List<File>,
   unread: List<Unread>,
   period: Period,
-  real_path: Text? = none,  // where the folder was as the scan ended, if the system could say
+  is_stat_inside: Bool = false,  // whether `stat` was passed over for being in the folder
+  real_path: Text? = none,       // where the folder was as the scan ended, if the system could say
 }
 
 // A name that was listed counts, even if it couldn't be examined.

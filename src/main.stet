@@ -3,7 +3,7 @@
 import cli
 import exec
 import io
-import system
+import system { Disk }
 import unix { FileInfo }
 import ./answers
 import ./names
@@ -15,6 +15,7 @@ import ./report
 import ./requests { Options, Refusal }
 import ./review { Review }
 import ./scan
+import ./stat_tool
 import ./whens { NotFound, When }
 
 // Looking changes nothing: the program only reads, apart from running the one `stat` command that
@@ -31,9 +32,14 @@ claim never uses files except [
   FileInfo.id_of,
   FileInfo.real_path_of,
   exec.run,
+  exec.which,
+  Disk.real_path,
   places.locate,
   outputs.save,
 ]
+
+// No program is run without first being looked up.
+claim never uses programs except [stat_tool.ask]
 
 // Every save is first checked not to touch the folder.
 claim never uses outputs.save except [Output.send]

@@ -68,6 +68,9 @@ pub fn path_of(folder: OpenFile) -> Text? {
   if FileInfo.real_path_of(folder) is :ok(path) { path } else { none }
 }
 
+// Whether `inner` is `outer`, or is beneath it. Both are full paths with no link in them.
+pub fn covers(outer: Str, inner: Str) -> Bool { outer == "/" or names.covers(outer, inner) }
+
 pub table Clash | reason: Str {
   inside        | "it's inside the folder under review, whose times a save would change"
   linked        | "it's a hard link to a file under review, whose times a save would change"
@@ -84,7 +87,7 @@ fn Site.is_beneath(self, found: Evidence) -> Bool {
   if @is_within { return true }
 
   (some(inner), some(outer)) = (@parent_path, found.real_path) else return false
-  outer == "/" or names.covers(outer, inner)
+  covers(outer, inner)
 }
 
 pub fn Site.clash_with(self, found: Evidence) -> Clash? {

@@ -276,6 +276,12 @@ fn describe_gaps(review: Review, narrowed: Narrowing) -> List<Text> {
     "{names.show(unread.name)} couldn't be read: {unread.reason}."
   })
 
+  if review.found.is_stat_inside {
+    lines.push(
+      "stat wasn't run, because the one that PATH leads to is inside the folder. Birth times that only it can give are unknown."
+    )
+  }
+
   if files.all(file => file.birth is not :at(_)) {
     lines.push("Every birth time is unknown, so a copy that preserved times may go unnoticed.")
   } else {

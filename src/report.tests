@@ -205,6 +205,15 @@ test "each kind of gap is listed" {
     """)
 }
 
+test "a stat that was passed over is a gap, whatever else is known or left out" {
+  born = each(none, some(times.Instant(night)))
+  found = review_of([file("a", born, night, night)]).found
+  review = Review(evidence.Evidence { ..found, is_stat_inside: true })
+  expect report_on(review, Request { skip: each([], ["a"]) }).contains(
+    "EVIDENCE\n  stat wasn't run, because the one that PATH leads to is inside the folder."
+  )
+}
+
 test "the clock's units are listed in one order, whichever file comes first" {
   review = review_of([file("a", none, night, night), file("b", night, night, night)])
   expect report_on(review).contains("born 1 ns, modified 1 ns, changed 1 ns.")

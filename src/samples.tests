@@ -1,5 +1,8 @@
 // Made-up evidence, for the tests of several modules.
 import cli
+import file_details
+import system { Disk, FakeDisk, Fs }
+import unix { FileControl, FileInfo }
 import ./evidence { Birth, Evidence, File, FileId, Period, Status, Unread }
 import ./requests { Options, Request }
 import ./review { Review }
@@ -39,4 +42,17 @@ pub fn written(name: Str, at: Instant) -> File { file(name, at, at, at) }
 // What these options of `show` ask for.
 pub fn request(options: Str) -> Request {
   requests.parse(cli.parse<Options>("show", options.words().list()))
+}
+
+// A disk with these empty files, and a `stat` in its usual place.
+pub fn disk_with(paths: [Str]) -> FakeDisk {
+  var disk = FakeDisk.new()
+  for path in paths { disk.files[path] = [] }
+
+  disk.files["/usr/bin/stat"] = []
+  with Fs, Disk, FileInfo, FileControl = edit disk {
+    file_details.chmod("/usr/bin/stat", 0o755) catch e { panic("{e}") }
+  }
+
+  disk
 }

@@ -54,6 +54,7 @@ pub fn scan(folder: Path) -> Evidence {
     files,
     unread: Set.of(first.unread + second.unread).keys(),
     period,
+    is_stat_inside: first.is_stat_inside or second.is_stat_inside,
     real_path: places.path_of(top.handle),
   }
 }
@@ -92,7 +93,7 @@ fn look_twice(folder: Path, top: io.Folder, started: Instant) -> (Look, Look) {
 }
 
 fn look(folder: Path, top: io.Folder, edit known: Births) -> Look {
-  seen = walks.walk(top)
+  var seen = walks.walk(top)
   for sighting in seen.sightings {
     if sighting.birth is :unavailable { continue }
 
@@ -100,6 +101,6 @@ fn look(folder: Path, top: io.Folder, edit known: Births) -> Look {
     known.record(sighting.status.id, reading)
   }
 
-  stat_tool.learn_births(folder, seen.sightings, edit known)
+  seen.is_stat_inside = stat_tool.learn_births(folder, seen.sightings, edit known)
   seen
 }

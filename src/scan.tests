@@ -5,13 +5,7 @@ import sim
 import system { Disk, FakeDisk, Fs }
 import unix { FakeProcess, Process, FileControl, FileIdentity, FileInfo }
 import ./evidence { Unread }
-
-fn job_disk() -> FakeDisk {
-  var disk = FakeDisk.new()
-  for path in ["job/in.csv", "job/logs/run.log", "elsewhere/secret"] { disk.files[path] = [] }
-
-  disk
-}
+import ./samples
 
 fn silent_stat() -> FakeExec {
   var programs = FakeExec.new()
@@ -19,7 +13,8 @@ fn silent_stat() -> FakeExec {
   programs
 }
 
-with Fs, Disk, FileInfo, FileControl = job_disk(),
+with Fs, Disk, FileInfo, FileControl =
+    samples.disk_with(["job/in.csv", "job/logs/run.log", "elsewhere/secret"]),
   Exec, Scripts = silent_stat(),
   Net = FakeStreams.new(),
   Process = FakeProcess.new()

@@ -1,9 +1,11 @@
 // Asks the `stat` program for birth times, which it can learn without opening a file.
 import cores
 import exec
-import system
+import system { Disk }
+import unix { FileInfo }
 import ./births { Births, Reading }
 import ./evidence { FileId, Sighting }
+import ./places
 import ./times { Instant }
 
 // Linux allows at least 128 KiB for a command's arguments and environment together.
@@ -15,20 +17,27 @@ const batches_at_once = 4
 
 // Asks about the sightings that `known` has nothing current for. Learns nothing if `stat` is
 // missing. It goes by name, and by now a name may lead to another file, so each answer says which
-// file it's about.
-pub fn learn_births(folder: Path, sightings: [Sighting], edit known: Births) {
+// file it's about. Returns whether `stat` was ever passed over for being inside the folder.
+pub fn learn_births(folder: Path, sightings: [Sighting], edit known: Births) -> Bool {
   top = exec.path_argument(folder)
   all = batches(top, sightings, known)
-  if all.is_empty() { return }
+  if all.is_empty() { return false }
 
+  under_review = Set.of(sightings.map(sighting => sighting.status.id))
   shares = all.chunks(all.size.ceil_div(batches_at_once)).list()
   replies = cores.map(shares, share => {
-    share.flat_map(batch => ask(batch.map(index => "{top}/{sightings[index].name}")))
+    share.map(batch => {
+      ask(batch.map(index => "{top}/{sightings[index].name}"), folder, under_review)
+    })
   })
 
-  for reply in replies {
-    for (id, reading) in reply { known.record(id, reading) }
+  for share in replies {
+    for reply in share {
+      for (id, reading) in reply.readings { known.record(id, reading) }
+    }
   }
+
+  replies.any(share => share.any(reply => reply.program == :inside))
 }
 
 // The positions of the sightings to ask about, in groups that each fit in a command.
@@ -53,18 +62,55 @@ fn batches(top: Str, sightings: [Sighting], known: Births) -> List<List<Size>> {
   groups
 }
 
+// Where the `stat` that would be run is. It's `unknown` if it's missing or can't be examined.
+pub type Whereabouts = inside | outside | unknown
+
+// A hard link to a file `under_review` is that file, wherever its other name is.
+fn find_stat(folder: Path, under_review: Set<FileId>) -> Whereabouts {
+  program = first_on_path() else return :unknown
+  (:ok(file), :ok(path), :ok(top)) = (
+    FileInfo.stat(:path(program), follow: true),
+    Disk.real_path(program),
+    Disk.real_path(folder),
+  ) else return :unknown
+  is_scanned = under_review.has(FileId { device: file.device, inode: file.inode })
+  if is_scanned or places.covers(top, path) { :inside } else { :outside }
+}
+
+// Searches as `exec.run` does. `exec.which("stat")` would also try PATH's relative entries.
+fn first_on_path() -> Path? {
+  search = if Env.get("PATH") is some(set) and set != "" { set } else { "/usr/bin:/bin" }
+  for entry in search.split_settings(":") {
+    if entry.starts_with("/") and exec.which("{entry}/stat") is some(program) { return program }
+  }
+
+  none
+}
+
+pub data Reply { program: Whereabouts, readings: List<(FileId, Reading)> = [] }
+
 // Without -L, `stat` describes a link and not its target. It exits with 1 if any path is gone, but
 // its answers for the others are still good.
-fn ask(paths: [Text]) -> List<(FileId, Reading)> {
+pub fn ask(paths: [Text], folder: Path, under_review: Set<FileId>) -> Reply {
+  // The job may still be changing its folder, so `stat` is looked up again before every run.
+  claim before exec.run(_, _, _, _, _, _) { last find_stat(folder, under_review) returned :outside }
+
+  program = find_stat(folder, under_review)
+  if program != :outside { return Reply { program } }
+
   command: Command = "stat --format=%d:%i:%.9Z:%.9W -- {exec.any_argument(paths)}"
   start = exec.Start {
     error: :discard,
-    settings: [exec.EnvVar { name: "LC_ALL", value: "C" }],  // for the decimal point
+    settings: [
+      exec.EnvVar { name: "LC_ALL", value: "C" },  // for the decimal point
+      exec.unset("LD_*"),                          // These could have it load the job's libraries.
+    ],
     has_side_effects: false,
   }
 
   ran = exec.run(command, start, timeout: 1m) catch e { e.result }
-  ran.unchecked_output.utf8_lossy().lines().filter_map(line => parse_answer(line))
+  lines = ran.unchecked_output.utf8_lossy().lines()
+  Reply { program, readings: lines.filter_map(line => parse_answer(line)) }
 }
 
 fn parse_answer(answer: Str) -> (FileId, Reading)? {

@@ -1,9 +1,13 @@
 import exec { Exec, FakeExec, FakeStreams, Script, Scripts }
 import net { Net }
-import unix { FakeProcess, Process }
+import unix { FakeProcess, FileControl, Process }
 import ./evidence { Birth, Status }
+import ./samples
 
-with Exec, Scripts = FakeExec.new(), Net = FakeStreams.new(), Process = FakeProcess.new()
+with Fs, Disk, FileInfo, FileControl = samples.disk_with(["job/log"]),
+  Exec, Scripts = FakeExec.new(),
+  Net = FakeStreams.new(),
+  Process = FakeProcess.new()
 
 fn link(inode: Int) -> Sighting {
   id = FileId { device: 7, inode }
@@ -14,7 +18,7 @@ fn link(inode: Int) -> Sighting {
 }
 
 fn births_of(take sightings: List<Sighting>, take known: Births = Births()) -> List<Birth> {
-  learn_births("job", sightings, edit known)
+  _ = learn_births("job", sightings, edit known)
   known.fill_in(edit sightings)
   sightings.map(sighting => sighting.birth)
 }
@@ -57,4 +61,18 @@ test "a long list is asked for in batches, and no name is left out" {
   _ = births_of(List.filled_by(5_000, inode => link(inode)))
   expect Exec.calls.size > 1
   expect Exec.calls.sum(call => call.count(word => word.contains("link"))) == 5_000
+}
+
+test "a stat that's inside the folder isn't run, even if the walk didn't reach it" {
+  answer_with("")
+  var known = Births()
+  expect learn_births(each("/", "/usr", "/usr/bin/"), [link(1)], edit known)
+  expect Exec.calls.is_empty()
+}
+
+test "a stat that can't be examined isn't run" {
+  answer_with("")
+  Disk.real_path.answer_next(:failed(:denied))
+  expect births_of([link(1)]) == [:unavailable]
+  expect Exec.calls.is_empty()
 }

@@ -14,7 +14,11 @@ import ./times { Instant }
 const max_open_folders = 32
 
 // What one walk through the folder came across.
-pub data Look { sightings: List<Sighting> = [], unread: List<Unread> = [] }
+pub data Look {
+  sightings: List<Sighting> = [],
+  unread: List<Unread> = [],
+  is_stat_inside: Bool = false,
+}
 
 // A folder that the walk is inside. Its next entry is the last of `remaining`.
 data Level { name: Name, id: FileId, remaining: List<Entry> }
