@@ -1,3 +1,4 @@
+import system
 import ./clocks
 import ./evidence { File }
 import ./samples { at_second, file, night, review_of }
@@ -120,4 +121,48 @@ test "the printed distance is over the printed margin just when the answer is ye
   words = lines[3].words().list()
   expect (read_span(words[1], words[2]) > read_span(words[9], words[10]))
     == lines[0].starts_with("Yes")
+}
+
+type Side { is_second: Bool, by_other_name: Bool, stamp: times.Stamp }
+
+test "every answer has one note for each symbolic link that it's about, and for nothing else" (
+  kinds: [system.FileKind; 2],
+  are_born: [Bool; 2],
+  is_busy: Bool,
+  one: Side,
+  other: Side?,
+) {
+  var files = List<File>()
+  for index, name in ["a", "b"] {
+    at = at_second(index)
+    var made = File {
+      ..file(name, if are_born[index] { at } else { none }, at, at),
+      other_names: ["{name}2"],
+    }
+
+    made.status.kind = if each(true, false) { :link } else { kinds[index] }
+    files.push(made)
+  }
+
+  if is_busy { files[0].disturbance = :vanished }
+
+  var asked = List<When>(), expected = Map<Bool, Text>()
+  for given in [some(one), other] {
+    side = given else {
+      asked.push(When.parse("at:2027-01-05T02:00:00Z") else panic("a typo"))
+      continue
+    }
+
+    subject = files[if side.is_second { 1 } else { 0 }]
+    name = if side.by_other_name { subject.other_names[0] } else { subject.name }
+    asked.push(:event(whens.Subject { stamp: side.stamp, name }))
+    if subject.status.kind == :link and not expected.has(side.is_second) {
+      expected[side.is_second] = "Note: {name} is a symbolic link. These are the link's own times, and not those of what it leads to."
+    }
+  }
+
+  review = review_of(files)
+  lines = describe(review, asked[0], asked[1], questions.ask(review, asked[0], asked[1]))
+  expect lines.filter(line => line.starts_with("Note: ") and line.contains("link"))
+    == expected.values()
 }

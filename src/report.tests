@@ -358,6 +358,23 @@ test "the log's clock is noted only if a bound is a moment" {
     == is_noted
 }
 
+test "each symbolic link that's a bound is noted once, even if it's left out" {
+  var files = ["a", "b", "c"].map(name => written(name, night))
+  for edit link in files[..2] { link.status.kind = :link }
+
+  (from, to) = (each("", "a", "b", "c"), each("", "a", "b", "c"))
+  var options = each("", "--skip a")
+  if from != "" { options += " --from born:{from}" }
+  if to != "" { options += " --to changed:{to}" }
+  notes = report_on(review_of(files), samples.request(options))
+    .lines()
+    .filter(line => line.starts_with("Note: "))
+    .map(line => "{line.cut('.').0}")
+  expect notes.sorted() == ["a", "b"]
+    .filter(name => from == name or to == name)
+    .map(name => "Note: {name} is a symbolic link")
+}
+
 test "the bound that --last stands for is stated" {
   (span, start) = each(
     ("90s", "2027-01-05 01:58:30.123456789, 1 min 30 s before the earliest that the end could be"),
