@@ -61,6 +61,8 @@ None.
 - A moment's `T` and `Z` are capitals, and its year is any four digits, including 0000.
 - The note about the log's clock comes with every answer about a moment, even "can't tell". The
   distance to a moment is measured to its nearer end.
+- The note about a symbolic link uses the name that was asked about. Two hard links to one symbolic
+  link get one note, with the first of those names.
 - A span may be zero, and has no upper limit.
 - The NAME of `--only` or `--skip` is read like an event's: `./out/` is `out`, `.` is the whole
   folder, and an empty or absolute one is an error. One that's listed as unread counts as found.

@@ -104,6 +104,7 @@ fn describe_caution(review: Review, caution: Caution) -> Text {
   match caution {
     :different_disks => "the files are on different disks, whose clocks may not have agreed."
     :log_clock => moments.clock_caution
+    :own_times(link) => report.link_caution(link)
     :clock_went_back(index) => "{report.label(files[index])} was changed before it was born, so the clock may have been set back."
     :may_date_a_copy(index) => "{report.label(files[index])} was modified before it was born, so its other times may be a copy's."
     :may_have_been_set(index) => "{report.label(files[index])} was changed later on. A rename or a chmod does that, but so does setting its time."

@@ -123,7 +123,7 @@ test "the printed distance is over the printed margin just when the answer is ye
     == lines[0].starts_with("Yes")
 }
 
-type Side { is_second: Bool, by_other_name: Bool, stamp: times.Stamp }
+data Side { is_second: Bool, by_other_name: Bool, stamp: times.Stamp }
 
 test "every answer has one note for each symbolic link that it's about, and for nothing else" (
   kinds: [system.FileKind; 2],

@@ -1,4 +1,5 @@
 // Answers whether one event preceded another, or a moment.
+import ./names { Name }
 import ./review { Review }
 import ./whens { Dated, When }
 
@@ -10,6 +11,7 @@ pub type Verdict = ordered(Order) | same_event | in_doubt(at_face_value: Order) 
 pub type Caution =
   | different_disks
   | log_clock
+  | own_times(link: Name)          // A symbolic link's times aren't its target's.
   | clock_went_back(file: Size)    // This file was changed before it was born.
   | may_date_a_copy(file: Size)    // This file's birth and change may be those of a copy.
   | may_have_been_set(file: Size)  // This file was changed after it was modified.
@@ -44,6 +46,7 @@ pub fn ask(review: Review, first: When, second: When) -> Answer {
   other = second.look_up(review)
   var found = if (one, other) is (some(a), some(b)) { cautions(review, a, b) } else { List() }
   if first is :moment(_) or second is :moment(_) { found.push(:log_clock) }
+  for link in whens.links_among(review, [first, second]) { found.push(:own_times(link)) }
   Answer { first: one, second: other, verdict: judge(one, other), cautions: found }
 }
 

@@ -10,6 +10,7 @@ import ./oddities { Oddity }
 import ./review { Doubt, Event, Review }
 import ./timeline { Timeline }
 import ./times { Stamp }
+import ./whens
 
 pub fn write<E>(review: Review, narrowed: Narrowing, print: fn(Str) fails E) {
   // The timeline and the count of what's left out are of the same events, narrowed the same way.
@@ -23,7 +24,7 @@ pub fn write<E>(review: Review, narrowed: Narrowing, print: fn(Str) fails E) {
   }
 
   print_clocks(review, print)
-  print_bounds(narrowed, print)
+  print_bounds(review, narrowed, print)
   arranged = timeline.of(review)
   print_timeline(review, narrowed, arranged, print)
 
@@ -57,7 +58,7 @@ fn print_clocks<E>(review: Review, print: fn(Str) fails E) {
   }
 }
 
-fn print_bounds<E>(narrowed: Narrowing, print: fn(Str) fails E) {
+fn print_bounds<E>(review: Review, narrowed: Narrowing, print: fn(Str) fails E) {
   var lines = List<Text>()
   if narrowed.from is some(start) { lines.push("From  {describe_bound(start)}") }
   if narrowed.last is some(span) and narrowed.earliest() is some(start) {
@@ -69,6 +70,14 @@ fn print_bounds<E>(narrowed: Narrowing, print: fn(Str) fails E) {
   if narrowed.from?.when is some(:moment(_)) or narrowed.to?.when is some(:moment(_)) {
     print("Note: {moments.clock_caution}")
   }
+
+  asked = [narrowed.from, narrowed.to].filter_map(bound => bound?.when)
+  for link in whens.links_among(review, asked) { print("Note: {link_caution(link)}") }
+}
+
+pub fn link_caution(name: Str) -> Text {
+  "{names.show(name)} is a symbolic link. These are the link's own times, and not those of what it"
+    + " leads to."
 }
 
 fn describe_last(span: times.Span, start: i128) -> Text {
