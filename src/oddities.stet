@@ -28,6 +28,29 @@ pub spec fn could_record(clock: DiskClock, stamp: Stamp, moment: i128, at: Insta
       or (grid == :two_seconds and at - grid.nanos <= moment <= at))
 }
 
+// Whether ordinary use could have made the file at `birth`, and last written and changed it at
+// these moments. A device may be a terminal, which dates a write by its whole second, and not as a
+// change.
+pub spec fn is_ordinary(
+  file: File,
+  clock: DiskClock,
+  birth: i128,
+  write: i128,
+  change: i128,
+) -> Bool {
+  modified = file.status.modified
+  may_be_terminal = file.status.kind is :char_device | :block_device
+  birth <= write
+    and birth <= change
+    and (write <= change or may_be_terminal)
+    and (if file.birth is :at(at) { could_record(clock, :born, birth, at) })
+    and could_record(clock, :changed, change, file.status.changed)
+    and (could_record(clock, :modified, write, modified)
+      or (may_be_terminal
+        and modified % 1_000_000_000 == 0
+        and modified <= write <= modified + 1_000_000_000 + 2 * clock.tick.nanos))
+}
+
 // The first moment that the clock could have recorded as this time of the file, and the last.
 spec fn earliest(at: Instant, stamp: Stamp, clock: DiskClock) -> Int {
   if clock.grids.get(stamp) == :two_seconds { at - 2 * second } else { at }
@@ -58,12 +81,9 @@ pub spec fn applies(finding: Finding, file: File, clock: DiskClock, scan_ended: 
 }
 
 pub fn find(file: File, clock: DiskClock, scan_ended: Instant) -> List<Finding> {
-  // Nothing that ordinary writing leaves behind is called altered.
+  // Nothing that ordinary writing leaves behind is called altered, whatever the kind of file.
   claim every birth: i128, write: i128, change: i128 {
-    if birth <= write <= change
-        and (if file.birth is :at(at) { could_record(clock, :born, birth, at) })
-        and could_record(clock, :modified, write, file.status.modified)
-        and could_record(clock, :changed, change, file.status.changed) {
+    if is_ordinary(file, clock, birth, write, change) {
       every finding in result { not finding.oddity.is_altered }
     }
   }
