@@ -11,7 +11,7 @@ None.
 2. I'm never told that one event came before another when they're too close to separate. An event
    and a moment that are too close to separate are never put in order either.
 3. A time is called altered only when ordinary writing with a steady clock couldn't have produced
-   it, and I'm shown the times that say so.
+   it, whatever the kind of file, and I'm shown the times that say so.
 4. A birth time that nobody supplied stays unknown. No other time stands in for it.
 5. Each file appears once, however many hard links it has, and even if its birth time could be had
    at one moment of the scan and not at another. Files that are known to differ are never shown as

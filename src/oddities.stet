@@ -1,7 +1,8 @@
 // Finds the times of a file that can't be taken at face value.
 //
 // With a steady clock, ordinary writing leaves born <= modified <= changed. A write sets the last
-// two together, and a rename, a link or a change of mode sets only the last.
+// two together, and a rename, a link or a change of mode sets only the last. A write to
+// a terminal sets only the modification time, and cuts it to a whole second.
 import ./clocks { DiskClock }
 import ./evidence { File }
 import ./times { Instant, Stamp, millisecond, second }
@@ -13,6 +14,8 @@ pub table Oddity         | is_altered: Bool | title: Str {
   modified_before_born   | true             | "modified before it was born"
   modified_after_changed | true             | "modified after its last recorded change"
   changed_before_born    | true             | "changed before it was born"
+  device_before_born     | false            | "modified before it was born"
+  device_after_changed   | false            | "modified after its last recorded change"
   in_future              | false            | "later than the scan"
   whole_second           | false            | "modified on an exact second"
 }
@@ -66,12 +69,26 @@ spec fn came_before(file: File, first: Stamp, then: Stamp, clock: DiskClock) -> 
     and latest(one, first, clock) < earliest(other, then, clock)
 }
 
+// Whether it's a device whose modification time is a whole second that may have included its birth.
+spec fn is_cut_at_birth(file: File, clock: DiskClock) -> Bool {
+  modified = file.status.modified
+  file.status.kind is :char_device | :block_device
+    and modified % 1_000_000_000 == 0
+    and file.birth is :at(born)
+    and earliest(born, :born, clock) <= modified + 1_000_000_000 + 2 * clock.tick.nanos
+}
+
 // What each oddity means, and which times it casts doubt on.
 pub spec fn applies(finding: Finding, file: File, clock: DiskClock, scan_ended: Instant) -> Bool {
   stamp = finding.stamp
   match finding.oddity {
-    :modified_before_born => stamp == :modified and came_before(file, :modified, :born, clock)
-    :modified_after_changed => stamp == :modified and came_before(file, :changed, :modified, clock)
+    :modified_before_born | :device_before_born => stamp == :modified
+      and came_before(file, :modified, :born, clock)
+      and (finding.oddity == :device_before_born) == is_cut_at_birth(file, clock)
+    :modified_after_changed | :device_after_changed => stamp == :modified
+      and came_before(file, :changed, :modified, clock)
+      and (finding.oddity == :device_after_changed)
+        == (file.status.kind is :char_device | :block_device)
     :changed_before_born => stamp != :modified and came_before(file, :changed, :born, clock)
     :in_future => file.time(stamp) is some(at) and earliest(at, stamp, clock) > scan_ended
     :whole_second => stamp == :modified
@@ -106,7 +123,9 @@ pub fn find(file: File, clock: DiskClock, scan_ended: Instant) -> List<Finding> 
   born = file.time(:born).map(at => windows.on_disk(at, :born, clock))
   modified = windows.on_disk(file.status.modified, :modified, clock)
   changed = windows.on_disk(file.status.changed, :changed, clock)
-  var findings = contradictions(born, modified, changed)
+  var findings = contradictions(born, modified, changed).map(finding => {
+    Finding { ..finding, oddity: allow_for_terminal(finding.oddity, file, born, clock) }
+  })
 
   // The lesser oddities add nothing to a time that's already in doubt.
   for stamp in Stamp.all {
@@ -147,7 +166,7 @@ fn contradictions(born: Window?, modified: Window, changed: Window) -> List<Find
       :modified_after_changed => finding.stamp == :modified and changed.latest < modified.earliest
       :changed_before_born =>
         finding.stamp != :modified and born is some(birth) and changed.latest < birth.earliest
-      :in_future | :whole_second => false
+      else => false
     }
   }
 
@@ -172,6 +191,18 @@ fn contradictions(born: Window?, modified: Window, changed: Window) -> List<Find
   }
 
   findings
+}
+
+// Any device may be a terminal. A contradiction that a write to one explains is only doubtful.
+fn allow_for_terminal(oddity: Oddity, file: File, born: Window?, clock: DiskClock) -> Oddity {
+  if file.status.kind is not :char_device | :block_device { return oddity }
+  if oddity == :modified_after_changed { return :device_after_changed }
+
+  at = file.status.modified
+  is_cut = at % second == 0
+    and born is some(birth)
+    and not windows.around(at, :one_second, clock.tick).precedes(birth)
+  if oddity == :modified_before_born and is_cut { :device_before_born } else { oddity }
 }
 
 fn lesser_oddity(file: File, stamp: Stamp, clock: DiskClock, scan_ended: Instant) -> Oddity? {
@@ -202,6 +233,10 @@ pub fn Oddity.explanations(self) -> List<Text> {
       "a clock that was set back after the file was made",
       "a birth time that was set through a file server, or by editing a disk image",
     ]
+    :device_before_born => ["a write to a terminal, which Linux dates by the whole second"]
+      + Oddity.modified_before_born.explanations()
+    :device_after_changed => ["a write to a terminal, which Linux doesn't record as a change"]
+      + Oddity.modified_after_changed.explanations()
     :in_future => [
       "a file server whose clock is ahead of this machine's",
       "a clock that has been set back since",

@@ -1,3 +1,4 @@
+import system
 import ./clocks { Grid, Tick }
 import ./samples { at_second, file, night }
 
@@ -16,6 +17,33 @@ test "each contradiction is called altered" {
   expect oddities_of(file("a", none, at_second(5_000), night)) == [:modified_after_changed]
   expect oddities_of(file("a", at_second(5), night, night))
     == [:modified_before_born, :changed_before_born, :changed_before_born]
+}
+
+test "only a device is excused for what a write to a terminal does" (kind: system.FileKind) {
+  whole = night - night % second
+  (made, for_device, for_others) = each(
+    (
+      file("a", night, whole + 9 * second, night),
+      Oddity.device_after_changed,
+      Oddity.modified_after_changed,
+    ),
+    (
+      file("a", none, at_second(5_000), night),
+      Oddity.device_after_changed,
+      Oddity.modified_after_changed,
+    ),
+    (file("a", night, whole, night), Oddity.device_before_born, Oddity.modified_before_born),
+    (file("a", night, whole + 1, night), Oddity.modified_before_born, Oddity.modified_before_born),
+    (
+      file("a", night, whole - second, night),
+      Oddity.modified_before_born,
+      Oddity.modified_before_born,
+    ),
+  )
+  var subject = made
+  subject.status.kind = kind
+  expect oddities_of(subject)
+    == [if kind is :char_device | :block_device { for_device } else { for_others }]
 }
 
 test "a contradiction has to be larger than the clock's coarseness" {

@@ -214,8 +214,8 @@ pub fn evidence_for(oddity: Oddity, file: File, review: Review) -> List<Text> {
   })
 
   lines.push(match oddity {
-    :modified_before_born => describe_reversal(file, :modified, :born)
-    :modified_after_changed => describe_reversal(file, :changed, :modified)
+    :modified_before_born | :device_before_born => describe_reversal(file, :modified, :born)
+    :modified_after_changed | :device_after_changed => describe_reversal(file, :changed, :modified)
     :changed_before_born => describe_reversal(file, :changed, :born)
     :in_future => "The scan ended at {times.show(review.found.period.ended)}."
     :whole_second =>

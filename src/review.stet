@@ -83,6 +83,14 @@ pub fn Review.event(self, index: Size, stamp: Stamp) -> Event? {
     }
   }
 
+  // That goes for a terminal too, whose writes aren't dated like a regular file's.
+  claim every birth: i128, write: i128, change: i128 {
+    if @clocks.get(subject.status.id.device) is some(clock)
+        and oddities.is_ordinary(subject, clock, birth, write, change) {
+      not (result is some(event) and event.doubt is some(:odd(oddity)) and oddity.is_altered)
+    }
+  }
+
   // Every time of a file that changed during the scan is in doubt, and so is every odd time. No
   // other is.
   claim if result is some(event) {
