@@ -1,0 +1,50 @@
+import system { Disk, FakeDisk, Fs }
+import unix { FileControl }
+
+with Fs, Disk, FileInfo, FileControl = FakeDisk.new()
+
+// No two entries have the same last part. `deep` has more levels than the walk keeps open.
+fn make_job() -> io.Folder {
+  deep = "deep/" + List.filled_by(max_open_folders + 1, level => "d{level}").join("/")
+  for path in ["a/b/c", "a/e", "{deep}/f", "deep/g/h", "deep/i", "j", "work/core"] {
+    Fs.files["job/{path}"] = []
+  }
+
+  io.Folder.open_to_edit("job")
+}
+
+fn expect_all_listed_names(seen: Look) {
+  reported = seen.sightings.map(sighting => sighting.name) + seen.unread.map(unread => unread.name)
+  for call in FileInfo.read_names.calls {
+    :ok(entries) = call.result else continue
+    for entry in entries {
+      expect reported.any(name => names.last_part(name) == entry.text())
+    }
+  }
+}
+
+type Fate = removed | renamed | replaced
+
+test "every name that was listed is reported, whatever becomes of it during the walk" {
+  (victim, fate, steps) = (
+    each("a", "a/b", "deep", "deep/g", "j", "work"),
+    each(Fate.all),
+    each(0, 1, 2, 3, 5, 8, 41, 74, 77, 79),
+  )
+  top = make_job()
+  var state = Walk {}
+  state.enter(names.top, top)
+  for _ in 0..steps { state.step(top) }
+
+  if fate == :removed { top.remove_tree(victim) } else { top.rename(victim, "moved") }
+  if fate == :replaced { top.make_folders(victim) }
+
+  while not state.levels.is_empty() { state.step(top) }
+  expect_all_listed_names(state.seen)
+}
+
+test "every name that was listed is reported, whichever call fails" {
+  top = make_job()
+  Fs.failing_calls = [each(0..300)]
+  expect_all_listed_names(walk(top) catch _ { return })
+}
