@@ -25,6 +25,7 @@ None.
 11. When `show` with `--output` exits with 0 or 1, FILE holds exactly the report that would have
     been printed.
 12. A command that's refused never costs me an earlier report.
+13. Every name that the scan came across is in the full report.
 
 ## Other rules
 - "Modified" means the last write that Linux dated. Mapped and long writes get no caution.
@@ -48,7 +49,10 @@ None.
 - A birth time that's learned later in the scan counts for an earlier sighting of the same inode
   number, if that sighting's change time is no earlier than the birth. A file that was born during
   the scan, after that change time, is another file.
-- A folder that's replaced by something else just as the walk reaches it is listed as unread.
+- A name of any kind that's removed or renamed after it was listed, and before the walk reaches it,
+  is listed as unread. So is a folder that's removed or replaced just as the walk opens it.
+- If the walk has to give up on a folder partway, each name that it had left there is listed as
+  unread.
 - On a disk that stores whole seconds, a file that changed in the second that the scan began in is
   marked as changed during the scan. On a grid of 2 s, so is one whose change time is up to 2 s
   before the scan or after it.

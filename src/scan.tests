@@ -121,7 +121,7 @@ test "a deep folder that's another one when the walk comes back to it is recorde
   moved = file_details.metadata_of(io.Folder.open_to_read("elsewhere"))
   for _ in 0..3 { FileInfo.stat_of.answer_next(:ok(moved)) }
   seen = walks.walk(top)
-  expect seen.unread == [Unread { name: "a", reason: :busy }]
+  expect seen.unread == [Unread { name: "a", reason: :busy }, Unread { name: "a/z", reason: :busy }]
   expect not seen.sightings.any(sighting => sighting.name == "a/z")
   expect seen.sightings.last()?.name == "z"
 }

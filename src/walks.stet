@@ -5,6 +5,7 @@
 // has the system refuse that.
 import file_details
 import io
+import system { FsError }
 import unix { Entry, FileInfo, Metadata }
 import ./evidence { Birth, FileId, Sighting, Status, Unread }
 import ./names { Name }
@@ -37,20 +38,25 @@ pub fn walk(top: io.Folder) -> Look {
 
 fn Walk.step(edit self, top: io.Folder) {
   depth = @levels.size - 1
-  entry = @levels[depth].remaining.pop() else return @leave()
-  if @opened.is_empty() {
+  if @opened.is_empty() and not @levels[depth].remaining.is_empty() {
     @reopen(top) catch e {
       @seen.unread.push(Unread { name: @levels[depth].name, reason: e.reason })
+      @seen.unread.append(left_unread(@levels[depth], e.reason))
       @opened.clear()
       return @leave()
     }
   }
 
+  entry = @levels[depth].remaining.pop() else return @leave()
   name = names.join(@levels[depth].name, entry.text())
-  @visit(top, name, entry) catch e {
-    is_removed_folder = entry.kind == :folder and e.reason == :missing
-    if not is_removed_folder { @seen.unread.push(Unread { name, reason: e.reason }) }
-  }
+  @visit(top, name, entry) catch e { @seen.unread.push(Unread { name, reason: e.reason }) }
+}
+
+// The names that were listed in a folder that the walk has to give up on.
+fn left_unread(level: Level, reason: FsError) -> List<Unread> {
+  level.remaining
+    .map(entry => Unread { name: names.join(level.name, entry.text()), reason })
+    .sorted_by(unread => unread.name[..])
 }
 
 fn Walk.visit(edit self, top: io.Folder, name: Name, entry: Entry) {
@@ -75,7 +81,14 @@ fn Walk.visit(edit self, top: io.Folder, name: Name, entry: Entry) {
 fn Walk.enter(edit self, name: Name, folder: io.Folder) {
   status = status_of(file_details.metadata_of(folder))
   @seen.sightings.push(Sighting { name, status, birth: birth_of(folder) })
-  @levels.push(Level { name, id: status.id, remaining: entries_last_first(folder) })
+
+  var level = Level { name, id: status.id, remaining: [] }
+  list_last_first(folder, edit level.remaining) catch e {
+    @seen.unread.append(left_unread(level, e.reason))
+    fail e
+  }
+
+  @levels.push(level)
 }
 
 fn Walk.leave(edit self) {
@@ -99,8 +112,7 @@ fn Walk.reopen(edit self, top: io.Folder) {
 }
 
 // Unlike `read_folder`, `read_names` can list a folder that may be read but not searched.
-fn entries_last_first(folder: io.Folder) -> List<Entry> {
-  var entries = List<Entry>()
+fn list_last_first(folder: io.Folder, edit entries: List<Entry>) {
   loop {
     match FileInfo.read_names(folder.handle, start: entries.is_empty()) {
       :ok(more) => if more.is_empty() { break } else { entries.append(more) }
@@ -109,7 +121,6 @@ fn entries_last_first(folder: io.Folder) -> List<Entry> {
   }
 
   entries.sort_with((one, other) => one.name > other.name)
-  entries
 }
 
 fn birth_of(folder: io.Folder) -> Birth {

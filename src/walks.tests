@@ -13,14 +13,16 @@ fn make_job() -> io.Folder {
   io.Folder.open_to_edit("job")
 }
 
-fn expect_all_listed_names(seen: Look) {
+// The last part of each name that has been listed, in order.
+fn listed_so_far() -> List<Text> {
+  FileInfo.read_names.calls.flat_map(call => {
+    if call.result is :ok(entries) { entries.map(entry => entry.text()) } else { List<Text>() }
+  })
+}
+
+fn expect_all_reported(listed: [Text], seen: Look) {
   reported = seen.sightings.map(sighting => sighting.name) + seen.unread.map(unread => unread.name)
-  for call in FileInfo.read_names.calls {
-    :ok(entries) = call.result else continue
-    for entry in entries {
-      expect reported.any(name => names.last_part(name) == entry.text())
-    }
-  }
+  for entry in listed { expect reported.any(name => names.last_part(name) == entry) }
 }
 
 type Fate = removed | renamed | replaced
@@ -36,15 +38,18 @@ test "every name that was listed is reported, whatever becomes of it during the 
   state.enter(names.top, top)
   for _ in 0..steps { state.step(top) }
 
+  listed_early = listed_so_far()
   if fate == :removed { top.remove_tree(victim) } else { top.rename(victim, "moved") }
   if fate == :replaced { top.make_folders(victim) }
 
+  resumed_at = listed_so_far().size  // Removing a tree lists it too.
   while not state.levels.is_empty() { state.step(top) }
-  expect_all_listed_names(state.seen)
+  expect_all_reported(listed_early + listed_so_far()[resumed_at..], state.seen)
 }
 
 test "every name that was listed is reported, whichever call fails" {
   top = make_job()
   Fs.failing_calls = [each(0..300)]
-  expect_all_listed_names(walk(top) catch _ { return })
+  seen = walk(top) catch _ { return }  // The top can't be listed, so there's no report.
+  expect_all_reported(listed_so_far(), seen)
 }
