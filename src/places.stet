@@ -93,7 +93,7 @@ fn Site.is_beneath(self, found: Evidence) -> Bool {
 pub fn Site.clash_with(self, found: Evidence) -> Clash? {
   // Nothing that the scan left in the folder is written in or replaced.
   claim if result is none {
-    not @is_beneath(found) and every file in found.files {
+    not @is_within and not @is_beneath(found) and every file in found.files {
       file.disturbance == :vanished or not @touches(file.status.id)
     }
   }

@@ -1,5 +1,5 @@
 #!/usr/bin/env python3
-"""Draws the environment that a failure hook inherits. No file in the folder may be run or opened."""
+"""Draws the environment that a hook inherits. No file in the folder may be run or opened."""
 import ctypes
 import os
 import random
