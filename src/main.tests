@@ -50,7 +50,7 @@ test "a folder that can't be opened is an error" {
   with_job(() => {
     expect run_command("show gone")
       == CommandResult { exit_code: 2, stderr: "timeline: \"gone\": no such file or folder\n" }
-    expect run_command("show job/in.csv").exit_code == 2
+    expect_refusal("show job/in.csv", "job/in.csv")
   })
 }
 
@@ -73,6 +73,10 @@ test "a question that names no event is an error" {
     unnamed = run_command("before job in.csv born:in.csv")
     expect unnamed.exit_code == 2 and unnamed.stderr.contains("born:NAME")
   })
+}
+
+test "a NAME is from the top of the folder, and has no slash before it" {
+  with_job(() => expect_refusal("before job born:/in.csv modified:in.csv", "NAME"))
 }
 
 test "a reader that goes away ends the tool with 141" {
@@ -118,7 +122,7 @@ test "either side of a question may be a moment, but not both" {
     expect run_command("before job {future} changed:logs/run.log").exit_code == 1
     expect run_command("before job modified:in.csv {future}").exit_code == 0
     expect run_command("before job born:in.csv {future}").exit_code == 3
-    expect_refusal("before job {past} {future}", "only one")
+    expect_refusal("before job {past} {future}", "only one of FIRST and SECOND may be a moment")
     expect_refusal("before job modified:in.csv at:2027-01-06T03:15:07", "at:2027-01-06T03:15:07")
   })
 }
@@ -179,6 +183,15 @@ test "leaving out everything is no error" {
     shown = run_command(
       "show job --to at:2001-01-01T03:15:07+01:00 --last 90s --only ./logs/ --skip logs/run.log"
     )
+    expect shown.exit_code == 0
+    expect shown.stdout.ends_with("\nLeft out: 8 of 8 events, 0 of them in doubt.\n")
+  })
+}
+
+test "one event may be both bounds, even if every name is skipped" {
+  with_job(() => {
+    when = "modified:logs/run.log"
+    shown = run_command("show job --from {when} --to {when} --skip .")
     expect shown.exit_code == 0
     expect shown.stdout.ends_with("\nLeft out: 8 of 8 events, 0 of them in doubt.\n")
   })
@@ -251,6 +264,13 @@ test "a FILE that can't be saved is named, with the reason" {
     expect_refusal("show job --output saved/old.txt", "saved/old.txt: the disk is full")
     expect read_file("saved/old.txt") == "earlier"
     expect not run_command("show saved").stdout.contains(".old.txt")  // No draft is left.
+  })
+}
+
+test "a FILE that ends in a slash is refused, and isn't made without it" {
+  with_job(() => {
+    expect_refusal("show job --output report.txt/", "report.txt/")
+    expect read_file("report.txt") is none
   })
 }
 
