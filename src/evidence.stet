@@ -1,11 +1,16 @@
 // What a scan found, before any conclusion is drawn from it.
 import system { FileKind, FsError }
+import unix { Metadata }
 import ./names { Name }
 import ./times { Instant, Stamp }
 
 // Hard links to one file have the same id. `generation` counts the other files that the scan found
 // with this inode number before it.
 pub data FileId { device: Int, inode: Int, generation: Int = 0 }
+
+pub fn id_of(metadata: Metadata) -> FileId {
+  FileId { device: metadata.device, inode: metadata.inode }
+}
 
 // What the system said about a file at one moment.
 pub data Status {

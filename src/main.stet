@@ -6,10 +6,10 @@ import io
 import system { Disk }
 import unix { FileInfo }
 import ./answers
+import ./destinations
 import ./names
 import ./narrowing { Narrowing }
 import ./outputs { Output }
-import ./places
 import ./questions { Verdict }
 import ./report
 import ./requests { Options, Refusal }
@@ -20,7 +20,7 @@ import ./whens { NotFound, When }
 
 // Looking changes nothing: the program only reads, apart from running the one `stat` command that
 // package.stet allows, and saving the report.
-claim never uses files except [files.read, exec.run, places.locate, outputs.save]
+claim never uses files except [files.read, exec.run, destinations.locate, outputs.save]
 
 // Even opening a file to read would break a lease on it. These calls open only folders.
 claim never uses files except [
@@ -34,7 +34,7 @@ claim never uses files except [
   exec.run,
   exec.which,
   Disk.real_path,
-  places.locate,
+  destinations.locate,
   outputs.save,
 ]
 

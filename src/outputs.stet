@@ -3,8 +3,8 @@ import cli
 import file_changes
 import io
 import system { Disk, FsError, OpenFile }
+import ./destinations { Destination }
 import ./evidence { Evidence }
-import ./places { Place }
 import ./requests { Refusal }
 
 pub data Output {
@@ -21,10 +21,12 @@ pub fn Output.send(
   found: Evidence,
   fill: fn(fn([u8]) fails io.Error) fails io.Error,
 ) {
-  // The place that's saved to is the very one that was found not to clash with the folder.
+  // The destination that's saved to is the very one that was found not to clash with the folder.
   claim before save(saved, _) {
-    any places.locate(_, folder) returned place {
-      identical(place, saved) and folder == reviewed and place.site.clash_with(found) is none
+    any destinations.locate(_, folder) returned destination {
+      identical(destination, saved)
+        and folder == reviewed
+        and destination.footprint.clash_with(found) is none
     }
   }
 
@@ -37,12 +39,12 @@ pub fn Output.send(
 
   file = @file else return io.with_stdout(fill)
   {
-    place = places.locate("{file.setting()}", reviewed)
-    if place.site.clash_with(found) is some(clash) {
+    destination = destinations.locate("{file.setting()}", reviewed)
+    if destination.footprint.clash_with(found) is some(clash) {
       fail Refusal("--output", file.text(), clash.reason)
     }
 
-    save(place, fill)
+    save(destination, fill)
   } catch e {
     reason = match e {
       io.Error(cause) => cause.reason
@@ -55,10 +57,10 @@ pub fn Output.send(
 }
 
 // Replaces the file all at once. Unlike `io.save_with`, it never fails after the old one is gone.
-pub fn save(place: Place, fill: fn(fn([u8]) fails io.Error) fails io.Error) {
+pub fn save(destination: Destination, fill: fn(fn([u8]) fails io.Error) fails io.Error) {
   claim succeeds == (Disk.publish returned :done)
   claim before Disk.draft(folder, name, _, _) {
-    identical(folder, place.folder) and name == place.name.bytes
+    identical(folder, destination.folder) and name == destination.name.bytes
   }
 
   // None of these takes a path, so no link is followed again.
@@ -73,8 +75,8 @@ pub fn save(place: Place, fill: fn(fn([u8]) fails io.Error) fails io.Error) {
     file_changes.Writer.sync,
   ]
 
-  draft = match Disk.draft(place.folder, place.name.bytes, :writable, mode: 0o666) {
-    :ok(opened) => io.File.of(opened, "{place.name}")
+  draft = match Disk.draft(destination.folder, destination.name.bytes, :writable, mode: 0o666) {
+    :ok(opened) => io.File.of(opened, "{destination.name}")
     :failed(reason) => fail reason
   }
 
@@ -94,7 +96,7 @@ pub fn save(place: Place, fill: fn(fn([u8]) fails io.Error) fails io.Error) {
     fail e
   }
 
-  sync_names(place.folder) catch reason {
+  sync_names(destination.folder) catch reason {
     Log.line("timeline: the report was saved, but a power cut may undo that: {reason}")
   }
 }

@@ -6,8 +6,8 @@ import ./births { Births, Reading }
 import ./clocks { Tick }
 import ./evidence { Evidence, Period }
 import ./inodes { Register }
+import ./inside
 import ./looks
-import ./places
 import ./stat_tool
 import ./times { Instant }
 import ./walks { Look }
@@ -55,7 +55,7 @@ pub fn scan(folder: Path) -> Evidence {
     unread: Set.of(first.unread + second.unread).keys(),
     period,
     is_stat_inside: first.is_stat_inside or second.is_stat_inside,
-    real_path: places.path_of(top.handle),
+    real_path: inside.path_of(top.handle),
   }
 }
 

@@ -5,7 +5,7 @@ import system { Disk }
 import unix { FileInfo }
 import ./births { Births, Reading }
 import ./evidence { FileId, Sighting }
-import ./places
+import ./inside { Location }
 import ./times { Instant }
 
 // Linux allows at least 128 KiB for a command's arguments and environment together.
@@ -65,7 +65,6 @@ fn batches(top: Str, sightings: [Sighting], known: Births) -> List<List<Size>> {
 // Where the `stat` that would be run is. It's `unknown` if it's missing or can't be examined.
 pub type Whereabouts = inside | outside | unknown
 
-// A hard link to a file `under_review` is that file, wherever its other name is.
 fn find_stat(folder: Path, under_review: Set<FileId>) -> Whereabouts {
   program = first_on_path() else return :unknown
   (:ok(file), :ok(path), :ok(top)) = (
@@ -73,8 +72,8 @@ fn find_stat(folder: Path, under_review: Set<FileId>) -> Whereabouts {
     Disk.real_path(program),
     Disk.real_path(folder),
   ) else return :unknown
-  is_scanned = under_review.has(FileId { device: file.device, inode: file.inode })
-  if is_scanned or places.covers(top, path) { :inside } else { :outside }
+  location = Location { id: evidence.id_of(file), path }
+  if location.is_inside(top, id => under_review.has(id)) { :inside } else { :outside }
 }
 
 // Searches as `exec.run` does. `exec.which("stat")` would also try PATH's relative entries.

@@ -130,7 +130,7 @@ fn birth_of(folder: io.Folder) -> Birth {
 
 fn status_of(metadata: Metadata) -> Status {
   Status {
-    id: FileId { device: metadata.device, inode: metadata.inode },
+    id: evidence.id_of(metadata),
     kind: metadata.kind,
     size: metadata.size,
     links: metadata.links,

@@ -20,6 +20,10 @@ fn with_inode(inode: Int, links: Int = 1) -> Metadata {
   }
 }
 
+fn folder_at(inode: Int, take path: Text? = none) -> Location {
+  Location { id: FileId { device: 1, inode }, path }
+}
+
 const scanned = 7
 const other = 8
 
@@ -33,8 +37,8 @@ fn clash(
   file.status.id.inode = scanned
   if has_vanished { file.disturbance = :vanished }
   unread: List<Unread> = if is_partly_read { [Unread { name: "out", reason: :denied }] } else { [] }
-  site = Site { parent: with_inode(parent), parent_path: none, is_within: false, replaced }
-  site.clash_with(samples.review_of([file], unread).found)
+  footprint = Footprint { parent: folder_at(parent), replaced }
+  footprint.clash_with(samples.review_of([file], unread).found)
 }
 
 test "a folder or a file that's also mounted elsewhere is known by its inode" {
@@ -64,7 +68,7 @@ test "a folder that the scan didn't reach is known by its path" {
     ("/jobs/1", "/jobs", false),
     ("/", "/jobs", true),
   )
-  site = Site { parent: with_inode(other), parent_path, is_within: false, replaced: none }
+  footprint = Footprint { parent: folder_at(other, parent_path), replaced: none }
   found = Evidence { ..samples.review_of([]).found, real_path: reviewed }
-  expect (site.clash_with(found) == :inside) == is_inside
+  expect (footprint.clash_with(found) == :inside) == is_inside
 }
