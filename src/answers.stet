@@ -8,6 +8,7 @@ import ./review { Review }
 import ./times { Instant }
 import ./whens { Dated, When }
 import ./windows { Window }
+import ./wording
 
 pub fn describe(review: Review, first: When, second: When, answer: Answer) -> List<Text> {
   var lines: List<Text> = [headline(answer.verdict)]
@@ -51,17 +52,17 @@ fn describe_side(review: Review, when: When, known: Dated?) -> List<Text> {
 
   file = review.found.files[event.file]
   evidence: List<Text> = match doubt {
-    :odd(oddity) => report.evidence_for(oddity, file, review)
-    :disturbed => describe_disturbance(file)
+    :odd(oddity) => wording.describe_evidence(oddity, file, review)
+    :disturbed => disturbance_evidence(file)
   }
 
-  ["{row}  [{report.describe_doubt(doubt)}]"] + evidence.map(line => "    {line}")
+  ["{row}  [{wording.describe_doubt(doubt)}]"] + evidence.map(line => "    {line}")
 }
 
 // The time that's shown is the one first seen, which may have been under another name.
-fn describe_disturbance(file: File) -> List<Text> {
-  how = report.disturbance(file, file.name) else panic("a disturbed file says how")
-  if report.other_names(file, file.name) is some(others) { [how, others] } else { [how] }
+fn disturbance_evidence(file: File) -> List<Text> {
+  how = wording.describe_disturbance(file, file.name) else panic("a disturbed file says how")
+  if wording.describe_other_names(file, file.name) is some(others) { [how, others] } else { [how] }
 }
 
 // A time as it's written, and when what it dates may really have happened.
@@ -105,8 +106,8 @@ fn describe_caution(review: Review, caution: Caution) -> Text {
     :different_disks => "the files are on different disks, whose clocks may not have agreed."
     :log_clock => moments.clock_caution
     :own_times(link) => report.link_caution(link)
-    :clock_went_back(index) => "{report.label(files[index])} was changed before it was born, so the clock may have been set back."
-    :may_date_a_copy(index) => "{report.label(files[index])} was modified before it was born, so its other times may be a copy's."
-    :may_have_been_set(index) => "{report.label(files[index])} was changed later on. A rename or a chmod does that, but so does setting its time."
+    :clock_went_back(index) => "{wording.label(files[index])} was changed before it was born, so the clock may have been set back."
+    :may_date_a_copy(index) => "{wording.label(files[index])} was modified before it was born, so its other times may be a copy's."
+    :may_have_been_set(index) => "{wording.label(files[index])} was changed later on. A rename or a chmod does that, but so does setting its time."
   }
 }

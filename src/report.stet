@@ -1,5 +1,4 @@
 // Lays out the evidence for a reviewer to read.
-import system
 import ./clocks { DiskClock }
 import ./evidence { File }
 import ./gaps
@@ -7,10 +6,11 @@ import ./moments
 import ./names
 import ./narrowing { Bound, Listed, Narrowing, Tally }
 import ./oddities { Oddity }
-import ./review { Doubt, Event, Review }
+import ./review { Event, Review }
 import ./timeline { Timeline }
 import ./times { Stamp }
 import ./whens
+import ./wording
 
 pub fn write<E>(review: Review, narrowed: Narrowing, print: fn(Str) fails E) {
   // The timeline and the count of what's left out are of the same events, narrowed the same way.
@@ -32,12 +32,13 @@ pub fn write<E>(review: Review, narrowed: Narrowing, print: fn(Str) fails E) {
   print_oddities(review, with_rows, print)
   print_section(
     "CHANGED DURING THE SCAN",
-    narrowed.files(review).filter_map(listed => disturbance(listed.file, listed.name)),
+    narrowed.files(review)
+      .filter_map(listed => wording.describe_disturbance(listed.file, listed.name)),
     print,
   )
   print_section(
     "FILES WITH SEVERAL NAMES",
-    with_rows.filter_map(listed => other_names(listed.file, listed.name)),
+    with_rows.filter_map(listed => wording.describe_other_names(listed.file, listed.name)),
     print,
   )
   print_section("GAPS IN THE EVIDENCE", describe_gaps(review, narrowed), print)
@@ -49,7 +50,7 @@ fn print_clocks<E>(review: Review, print: fn(Str) fails E) {
   for device, clock in review.clocks {
     first = review.found.files.first_where(file => file.status.id.device == device)
       else panic("a clock is estimated only for a disk with a file on it")
-    print("  On the disk of {label(first)}")
+    print("  On the disk of {wording.label(first)}")
     for line in describe_clock(clock) { print("    {line}") }
   }
 
@@ -174,15 +175,8 @@ fn describe_row(review: Review, narrowed: Narrowing, row: [Event]) -> Text {
   stamps = row.map(event => event.stamp.name).join(", ").pad_end(all_stamps.size)
   file = review.found.files[row[0].file]
   name = narrowed.shown_as[row[0].file] else panic("a file with a row passes by name")
-  mark = if row[0].doubt is some(doubt) { "  [{describe_doubt(doubt)}]" } else { "" }
-  "    {times.show(row[0].at)}  {stamps}  {label_as(file, name)}{mark}"
-}
-
-pub fn describe_doubt(doubt: Doubt) -> Text {
-  match doubt {
-    :disturbed => "changed during the scan"
-    :odd(oddity) => "{if oddity.is_altered { "altered" } else { "doubtful" }}: {oddity.title}"
-  }
+  mark = if row[0].doubt is some(doubt) { "  [{wording.describe_doubt(doubt)}]" } else { "" }
+  "    {times.show(row[0].at)}  {stamps}  {wording.label_as(file, name)}{mark}"
 }
 
 fn print_oddities<E>(review: Review, files: [Listed], print: fn(Str) fails E) {
@@ -190,8 +184,8 @@ fn print_oddities<E>(review: Review, files: [Listed], print: fn(Str) fails E) {
     var lines = List<Text>()
     for Listed { file, name } in files {
       if review.has_oddity(file, oddity) {
-        lines.push(label_as(file, name))
-        for line in evidence_for(oddity, file, review) { lines.push("  {line}") }
+        lines.push(wording.label_as(file, name))
+        for line in wording.describe_evidence(oddity, file, review) { lines.push("  {line}") }
       }
     }
 
@@ -203,33 +197,8 @@ fn print_oddities<E>(review: Review, files: [Listed], print: fn(Str) fails E) {
 
     lines.push("Possible explanations:")
     for explanation in oddity.explanations() { lines.push("  - {explanation}") }
-    print_section(describe_doubt(:odd(oddity)).upper_ascii(), lines, print)
+    print_section(wording.describe_doubt(:odd(oddity)).upper_ascii(), lines, print)
   }
-}
-
-// Returns all of the file's times, and what's wrong with them.
-pub fn evidence_for(oddity: Oddity, file: File, review: Review) -> List<Text> {
-  var lines = Stamp.all.map(stamp => {
-    "{stamp.name.pad_end(8)}  {file.time(stamp).map(at => times.show(at)) else "unknown"}"
-  })
-
-  lines.push(match oddity {
-    :modified_before_born | :device_before_born => describe_reversal(file, :modified, :born)
-    :modified_after_changed | :device_after_changed => describe_reversal(file, :changed, :modified)
-    :changed_before_born => describe_reversal(file, :changed, :born)
-    :in_future => "The scan ended at {times.show(review.found.period.ended)}."
-    :whole_second =>
-      "The modification time has no fraction of a second, though the change time does."
-  })
-
-  lines
-}
-
-fn describe_reversal(file: File, earlier: Stamp, later: Stamp) -> Text {
-  (some(from), some(to)) =
-    (file.time(earlier), file.time(later)) else panic("only known times contradict each other")
-  "It was {earlier.name} {times.show_span(to - from)} before it was {later.name}, which is more"
-    + " than the clock's coarseness explains."
 }
 
 fn describe_clock(clock: DiskClock) -> List<Text> {
@@ -264,20 +233,6 @@ fn print_section<E>(title: Str, lines: [Text], print: fn(Str) fails E) {
   for line in lines { print("  {line}") }
 }
 
-pub fn disturbance(file: File, name: Str) -> Text? {
-  what = match try file.disturbance {
-    :differs(later) =>
-      "was seen again with size {later.size}, modified {times.show(later.modified)}"
-        + ", changed {times.show(later.changed)}"
-    :names_differ => "was found under different names by the second look"
-    :appeared => "was found only by the second look"
-    :vanished => "wasn't found by the second look"
-    :changed_after_start => "has a change time that may fall within the scan"
-  }
-
-  "{label_as(file, name)} {what}"
-}
-
 fn describe_gaps(review: Review, narrowed: Narrowing) -> List<Text> {
   files = review.found.files
   passing = narrowed.files(review)
@@ -301,7 +256,7 @@ fn describe_gaps(review: Review, narrowed: Narrowing) -> List<Text> {
     missing = gaps.links_elsewhere(file)
     if missing > 0 {
       lines.push(
-        "{label_as(file, name)} has {missing.with_noun("hard link", "hard links")} elsewhere, through which it may have been changed."
+        "{wording.label_as(file, name)} has {missing.with_noun("hard link", "hard links")} elsewhere, through which it may have been changed."
       )
     }
   }
@@ -309,7 +264,7 @@ fn describe_gaps(review: Review, narrowed: Narrowing) -> List<Text> {
   for event in gaps.unexplained_modifications(review) {
     name = narrowed.shown_as[event.file] else continue
     lines.push(
-      "{label_as(files[event.file], name)} was modified at {times.show(event.at)}, but nothing in it was born or changed then."
+      "{wording.label_as(files[event.file], name)} was modified at {times.show(event.at)}, but nothing in it was born or changed then."
     )
     lines.push("  An entry may have been removed, or renamed and then changed again.")
   }
@@ -320,30 +275,8 @@ fn describe_gaps(review: Review, narrowed: Narrowing) -> List<Text> {
 fn unknown_birth(file: File, name: Str) -> Text? {
   match file.birth {
     :at(_) => none
-    :not_recorded => "{label_as(file, name)} has an unknown birth time: the system has none for it."
-    :unavailable => "{label_as(file, name)} has an unknown birth time: neither the system nor stat could be asked."
+    :not_recorded =>
+      "{wording.label_as(file, name)} has an unknown birth time: the system has none for it."
+    :unavailable => "{wording.label_as(file, name)} has an unknown birth time: neither the system nor stat could be asked."
   }
 }
-
-// The names of a file that didn't hold still needn't be hard links.
-pub fn other_names(file: File, name: Str) -> Text? {
-  if file.other_names.is_empty() { return none }
-
-  others = file.names().filter(other => other != name).map(other => names.show(other)).join(", ")
-  if file.disturbance is none { return "{label_as(file, name)} is also {others}" }
-  "{label_as(file, name)} was also seen as {others}: a hard link, a rename, or a new file that got its inode"
-}
-
-table suffix(kind: system.FileKind) -> Str {
-  :file                         => ""
-  :folder                       => "/"
-  :link                         => " (symbolic link)"
-  :pipe                         => " (pipe)"
-  :socket                       => " (socket)"
-  :char_device or :block_device => " (device)"
-  :unknown                      => " (unknown kind)"
-}
-
-pub fn label(file: File) -> Text { label_as(file, file.name) }
-
-fn label_as(file: File, name: Str) -> Text { names.show(name) + suffix(file.status.kind) }
