@@ -1,9 +1,7 @@
 // Words the answer to a reviewer's question, with the evidence for it.
 import ./evidence { File }
-import ./moments
 import ./names
-import ./questions { Answer, Caution, Order, Verdict }
-import ./report
+import ./questions { Answer, Order, Verdict }
 import ./review { Review }
 import ./times { Instant }
 import ./whens { Dated, When }
@@ -18,7 +16,7 @@ pub fn describe(review: Review, first: When, second: When, answer: Answer) -> Li
     lines.push(describe_distance(a, b))
   }
 
-  for caution in answer.cautions { lines.push("Note: {describe_caution(review, caution)}") }
+  for caution in answer.cautions { lines.push(caution.note(review)) }
   lines
 }
 
@@ -98,16 +96,4 @@ fn describe_distance(one: Dated, other: Dated) -> Text {
   }
 
   "They're {apart} apart, and it takes more than {needed} to separate them."
-}
-
-fn describe_caution(review: Review, caution: Caution) -> Text {
-  files = review.found.files
-  match caution {
-    :different_disks => "the files are on different disks, whose clocks may not have agreed."
-    :log_clock => moments.clock_caution
-    :own_times(link) => report.link_caution(link)
-    :clock_went_back(index) => "{wording.label(files[index])} was changed before it was born, so the clock may have been set back."
-    :may_date_a_copy(index) => "{wording.label(files[index])} was modified before it was born, so its other times may be a copy's."
-    :may_have_been_set(index) => "{wording.label(files[index])} was changed later on. A rename or a chmod does that, but so does setting its time."
-  }
 }

@@ -14,8 +14,6 @@ pub fn Stretch.show(self) -> Text {
   "{times.show(@first)} through {times.show(@last)}"
 }
 
-pub const clock_caution = "the log's clock may differ from the disk's."
-
 const zone_starts = ascii_set("Z+-")
 
 // `time.parse` won't do: it drops nanoseconds, and doesn't say how many digits there were.

@@ -1,20 +1,11 @@
 // Answers whether one event preceded another, or a moment.
-import ./names { Name }
+import ./cautions { Caution }
 import ./review { Review }
 import ./whens { Dated, When }
 
 pub type Order = earlier | later | tied
 
 pub type Verdict = ordered(Order) | same_event | in_doubt(at_face_value: Order) | birth_unknown
-
-// What a reviewer should know before relying on the order.
-pub type Caution =
-  | different_disks
-  | log_clock
-  | own_times(link: Name)          // A symbolic link's times aren't its target's.
-  | clock_went_back(file: Size)    // This file was changed before it was born.
-  | may_date_a_copy(file: Size)    // This file's birth and change may be those of a copy.
-  | may_have_been_set(file: Size)  // This file was changed after it was modified.
 
 // A side is none if it's a birth whose time is unknown.
 pub data Answer { first: Dated?, second: Dated?, verdict: Verdict, cautions: List<Caution> }
@@ -44,9 +35,9 @@ pub fn ask(review: Review, first: When, second: When) -> Answer {
 
   one = first.look_up(review)
   other = second.look_up(review)
-  var found = if (one, other) is (some(a), some(b)) { cautions(review, a, b) } else { List() }
-  if first is :moment(_) or second is :moment(_) { found.push(:log_clock) }
-  for link in whens.links_among(review, [first, second]) { found.push(:own_times(link)) }
+  var found = List<Caution>()
+  if (one, other) is (some(a), some(b)) { found = cautions.about_order(review, a, b) }
+  found.append(cautions.about_each(review, [first, second]))
   Answer { first: one, second: other, verdict: judge(one, other), cautions: found }
 }
 
@@ -93,31 +84,4 @@ pub proof fn answers_agree(a: Dated?, b: Dated?, c: Dated?) {
   claim if judge(a, b) == :ordered(:earlier) and judge(b, c) == :ordered(:earlier) {
     judge(c, a) != :ordered(:earlier)
   }
-}
-
-fn cautions(review: Review, first: Dated, second: Dated) -> List<Caution> {
-  files = review.found.files
-  var found = List<Caution>()
-  if (first, second) is (:event(one), :event(other))
-      and files[one.file].status.id.device != files[other.file].status.id.device {
-    found.push(:different_disks)
-  }
-
-  if files.find_where(file => review.has_oddity(file, :changed_before_born)) is some(index) {
-    found.push(:clock_went_back(index))
-  }
-
-  for side in [first, second] {
-    :event(event) = side else continue
-    if event.doubt is not none { continue }
-
-    if event.stamp == :modified {
-      changed = review.event(event.file, :changed) else panic("every file has a change time")
-      if event.window.precedes(changed.window) { found.push(:may_have_been_set(event.file)) }
-    } else if review.has_oddity(files[event.file], :modified_before_born) {
-      found.push_unique(:may_date_a_copy(event.file))
-    }
-  }
-
-  found
 }

@@ -1,15 +1,14 @@
 // Lays out the evidence for a reviewer to read.
+import ./cautions
 import ./clocks { DiskClock }
 import ./evidence { File }
 import ./gaps
-import ./moments
 import ./names
 import ./narrowing { Bound, Listed, Narrowing, Tally }
 import ./oddities { Oddity }
 import ./review { Event, Review }
 import ./timeline { Timeline }
 import ./times { Stamp }
-import ./whens
 import ./wording
 
 pub fn write<E>(review: Review, narrowed: Narrowing, print: fn(Str) fails E) {
@@ -68,17 +67,9 @@ fn print_bounds<E>(review: Review, narrowed: Narrowing, print: fn(Str) fails E) 
 
   if narrowed.to is some(end) { lines.push("To    {describe_bound(end)}") }
   print_section("BOUNDS (UTC)", lines, print)
-  if narrowed.from?.when is some(:moment(_)) or narrowed.to?.when is some(:moment(_)) {
-    print("Note: {moments.clock_caution}")
-  }
 
   asked = [narrowed.from, narrowed.to].filter_map(bound => bound?.when)
-  for link in whens.links_among(review, asked) { print("Note: {link_caution(link)}") }
-}
-
-pub fn link_caution(name: Str) -> Text {
-  "{names.show(name)} is a symbolic link. These are the link's own times, and not those of what it"
-    + " leads to."
+  for caution in cautions.about_each(review, asked) { print(caution.note(review)) }
 }
 
 fn describe_last(span: times.Span, start: i128) -> Text {

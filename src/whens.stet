@@ -68,26 +68,11 @@ pub spec fn position_of(review: Review, name: Str) -> Size? {
   review.found.files.find_where(file => file.has_name(name))
 }
 
-fn find(review: Review, name: Str) -> Size? {
+pub fn find(review: Review, name: Str) -> Size? {
   review.found.files.find_where(file => file.name == name or file.other_names.has(name))
 }
 
 fn locate(review: Review, name: Str) -> Size { find(review, name) else fail NotFound { name } }
-
-// The symbolic links whose events these are. Each comes once, by the name that it was first given.
-pub fn links_among(review: Review, asked: [When]) -> List<Name> {
-  var links = Map<Size, Name>()
-  for when in asked {
-    if when is :event(subject)
-        and find(review, subject.name) is some(index)
-        and review.found.files[index].status.kind == :link
-        and not links.has(index) {
-      links[index] = subject.name
-    }
-  }
-
-  links.values()
-}
 
 pub spec fn When.is_missing(self, review: Review) -> Bool {
   self is :event(subject) and position_of(review, subject.name) is none
