@@ -2,7 +2,7 @@
 import ./cautions
 import ./clocks { DiskClock }
 import ./evidence { File }
-import ./gaps
+import ./gap_section
 import ./names
 import ./narrowing { Bound, Listed, Narrowing, Tally }
 import ./oddities { Oddity }
@@ -40,7 +40,7 @@ pub fn write<E>(review: Review, narrowed: Narrowing, print: fn(Str) fails E) {
     with_rows.filter_map(listed => wording.describe_other_names(listed.file, listed.name)),
     print,
   )
-  print_section("GAPS IN THE EVIDENCE", describe_gaps(review, narrowed), print)
+  print_section("GAPS IN THE EVIDENCE", gap_section.lines(review, narrowed), print)
   if narrowed.is_asked_for { print_tally(narrowed.tally(arranged.events), print) }
 }
 
@@ -222,52 +222,4 @@ fn print_section<E>(title: Str, lines: [Text], print: fn(Str) fails E) {
   print("")
   print(title)
   for line in lines { print("  {line}") }
-}
-
-fn describe_gaps(review: Review, narrowed: Narrowing) -> List<Text> {
-  files = review.found.files
-  passing = narrowed.files(review)
-  var lines = review.found.unread.map(unread => {
-    "{names.show(unread.name)} couldn't be read: {unread.reason}."
-  })
-
-  if review.found.is_stat_inside {
-    lines.push(
-      "stat wasn't run, because the one that PATH leads to is inside the folder. Birth times that only it can give are unknown."
-    )
-  }
-
-  if files.all(file => file.birth is not :at(_)) {
-    lines.push("Every birth time is unknown, so a copy that preserved times may go unnoticed.")
-  } else {
-    lines.append(passing.filter_map(listed => unknown_birth(listed.file, listed.name)))
-  }
-
-  for Listed { file, name } in passing {
-    missing = gaps.links_elsewhere(file)
-    if missing > 0 {
-      lines.push(
-        "{wording.label_as(file, name)} has {missing.with_noun("hard link", "hard links")} elsewhere, through which it may have been changed."
-      )
-    }
-  }
-
-  for event in gaps.unexplained_modifications(review) {
-    name = narrowed.shown_as[event.file] else continue
-    lines.push(
-      "{wording.label_as(files[event.file], name)} was modified at {times.show(event.at)}, but nothing in it was born or changed then."
-    )
-    lines.push("  An entry may have been removed, or renamed and then changed again.")
-  }
-
-  lines
-}
-
-fn unknown_birth(file: File, name: Str) -> Text? {
-  match file.birth {
-    :at(_) => none
-    :not_recorded =>
-      "{wording.label_as(file, name)} has an unknown birth time: the system has none for it."
-    :unavailable => "{wording.label_as(file, name)} has an unknown birth time: neither the system nor stat could be asked."
-  }
 }
