@@ -45,7 +45,8 @@ pub fn about_order(review: Review, first: Dated, second: Dated) -> List<Caution>
     found.push(:different_disks)
   }
 
-  if files.find_where(file => review.has_oddity(file, :changed_before_born)) is some(index) {
+  if files.find_where(file => review.has_oddity(file, :altered(:changed_before_born)))
+      is some(index) {
     found.push(:clock_went_back(index))
   }
 
@@ -56,7 +57,7 @@ pub fn about_order(review: Review, first: Dated, second: Dated) -> List<Caution>
     if event.stamp == :modified {
       changed = review.event(event.file, :changed) else panic("every file has a change time")
       if event.window.precedes(changed.window) { found.push(:may_have_been_set(event.file)) }
-    } else if review.has_oddity(files[event.file], :modified_before_born) {
+    } else if review.has_oddity(files[event.file], :altered(:modified_before_born)) {
       found.push_unique(:may_date_a_copy(event.file))
     }
   }

@@ -7,49 +7,51 @@ fn oddities_of(subject: File) -> List<Oddity> {
   find(subject, clock, at_second(1_000)).map(finding => finding.oddity)
 }
 
+test "every oddity has one section of the report" (oddity: Oddity) {
+  expect all.count(listed => listed == oddity) == 1
+}
+
 test "writing, and a later change of mode, are ordinary" {
   expect oddities_of(file("a", night, at_second(5), at_second(9))).is_empty()
 }
 
 test "each contradiction is called altered" {
-  expect oddities_of(file("a", at_second(5), night, at_second(5))) == [:modified_before_born]
-  expect oddities_of(file("a", night, at_second(5), night)) == [:modified_after_changed]
-  expect oddities_of(file("a", none, at_second(5_000), night)) == [:modified_after_changed]
-  expect oddities_of(file("a", at_second(5), night, night))
-    == [:modified_before_born, :changed_before_born, :changed_before_born]
+  expect oddities_of(file("a", at_second(5), night, at_second(5)))
+    == [:altered(:modified_before_born)]
+  expect oddities_of(file("a", night, at_second(5), night)) == [:altered(:modified_after_changed)]
+  expect oddities_of(file("a", none, at_second(5_000), night))
+    == [:altered(:modified_after_changed)]
+  expect oddities_of(file("a", at_second(5), night, night)) == [
+    :altered(:modified_before_born),
+    :altered(:changed_before_born),
+    :altered(:changed_before_born),
+  ]
 }
 
 test "only a device is excused for what a write to a terminal does" (kind: system.FileKind) {
   whole = night - night % second
-  (made, for_device, for_others) = each(
-    (
-      file("a", night, whole + 9 * second, night),
-      Oddity.device_after_changed,
-      Oddity.modified_after_changed,
-    ),
-    (
-      file("a", none, at_second(5_000), night),
-      Oddity.device_after_changed,
-      Oddity.modified_after_changed,
-    ),
-    (file("a", night, whole, night), Oddity.device_before_born, Oddity.modified_before_born),
-    (file("a", night, whole + 1, night), Oddity.modified_before_born, Oddity.modified_before_born),
-    (
-      file("a", night, whole - second, night),
-      Oddity.modified_before_born,
-      Oddity.modified_before_born,
-    ),
+  (made, reversal, excuse) = each<(File, Reversal, Excuse?)>(
+    (file("a", night, whole + 9 * second, night), :modified_after_changed, :not_a_change),
+    (file("a", none, at_second(5_000), night), :modified_after_changed, :not_a_change),
+    (file("a", night, whole, night), :modified_before_born, :cut_to_second),
+    (file("a", night, whole + 1, night), :modified_before_born, none),
+    (file("a", night, whole - second, night), :modified_before_born, none),
   )
   var subject = made
   subject.status.kind = kind
-  expect oddities_of(subject)
-    == [if kind is :char_device | :block_device { for_device } else { for_others }]
+  expected: Oddity = if kind is :char_device | :block_device and excuse is some(allowed) {
+    :terminal_write(allowed)
+  } else {
+    :altered(reversal)
+  }
+
+  expect oddities_of(subject) == [expected]
 }
 
 test "a contradiction has to be larger than the clock's coarseness" {
   expect oddities_of(file("a", night + 20 * millisecond, night, at_second(1))).is_empty()
   expect oddities_of(file("a", night + 21 * millisecond, night, at_second(1)))
-    == [:modified_before_born]
+    == [:altered(:modified_before_born)]
 }
 
 test "without a birth time, a copy that preserved times looks ordinary" {
@@ -61,7 +63,7 @@ test "a future time or an exact second is odd, but isn't called altered" {
   expect oddities_of(file("a", night, ahead, ahead)) == [:in_future, :in_future]
   expect oddities_of(file("a", none, 60 * second, night)) == [:whole_second]
   expect oddities_of(file("a", none, 60 * second, 60 * second)).is_empty()
-  expect not Oddity.in_future.is_altered and not Oddity.whole_second.is_altered
+  expect not Oddity.in_future.is_altered() and not Oddity.whole_second.is_altered()
 }
 
 test "a file that changed during the scan isn't judged" {
@@ -101,6 +103,6 @@ test "no ordinary job is called altered, on any disk, with the clock estimated f
   estimated = clocks.estimate(files)
   for subject in files {
     expect find(subject, estimated[1], at_second(1_000))
-      .all(finding => not finding.oddity.is_altered)
+      .all(finding => not finding.oddity.is_altered())
   }
 }

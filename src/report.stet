@@ -5,7 +5,7 @@ import ./evidence { File }
 import ./gap_section
 import ./names
 import ./narrowing { Bound, Listed, Narrowing, Tally }
-import ./oddities { Oddity }
+import ./oddities
 import ./review { Event, Review }
 import ./timeline { Timeline }
 import ./times { Stamp }
@@ -171,7 +171,7 @@ fn describe_row(review: Review, narrowed: Narrowing, row: [Event]) -> Text {
 }
 
 fn print_oddities<E>(review: Review, files: [Listed], print: fn(Str) fails E) {
-  for oddity in Oddity.all {
+  for oddity in oddities.all {
     var lines = List<Text>()
     for Listed { file, name } in files {
       if review.has_oddity(file, oddity) {
@@ -182,7 +182,7 @@ fn print_oddities<E>(review: Review, files: [Listed], print: fn(Str) fails E) {
 
     if lines.is_empty() { continue }
 
-    if oddity.is_altered {
+    if oddity.is_altered() {
       lines.push("Ordinary writing with a steady clock can't do this.")
     }
 

@@ -36,6 +36,14 @@ pub spec fn Review.could_be_at(self, file: File, stamp: Stamp, moment: i128) -> 
     }
 }
 
+// What the real clock could have done is within the margin of the estimated one.
+pub proof fn margin_covers(review: Review, file: File, stamp: Stamp, moment: i128) {
+  require review.found.files.has(file) and review.could_be_at(file, stamp, moment)
+  claim file.time(stamp) is some(at)
+    and review.clocks.get(file.status.id.device) is some(clock)
+    and windows.is_within_margin(clock, stamp, moment, at)
+}
+
 spec fn Review.has(self, file: File, finding: Finding) -> Bool {
   @clocks.get(file.status.id.device) is some(clock)
     and oddities.applies(finding, file, clock, @found.period.ended)
@@ -73,21 +81,22 @@ pub fn Review.event(self, index: Size, stamp: Stamp) -> Event? {
     if result is some(event) and @could_be_at(subject, stamp, moment) { event.window.holds(moment) }
   }
 
-  // Nothing that ordinary writing leaves behind is called altered.
+  // Nothing that ordinary writing leaves behind is called altered. This is about the disk's real
+  // clock, so it would catch a margin that's too narrow. It leaves out writes to a terminal.
   claim every birth: i128, write: i128, change: i128 {
     if birth <= write <= change
         and (subject.birth is not :at(_) or @could_be_at(subject, :born, birth))
         and @could_be_at(subject, :modified, write)
         and @could_be_at(subject, :changed, change) {
-      not (result is some(event) and event.doubt is some(:odd(oddity)) and oddity.is_altered)
+      not (result is some(event) and event.doubt is some(:odd(oddity)) and oddity.is_altered())
     }
   }
 
-  // That goes for a terminal too, whose writes aren't dated like a regular file's.
+  // This adds those writes. It goes by the margins, which take in all that the real clock could do.
   claim every birth: i128, write: i128, change: i128 {
     if @clocks.get(subject.status.id.device) is some(clock)
         and oddities.is_ordinary(subject, clock, birth, write, change) {
-      not (result is some(event) and event.doubt is some(:odd(oddity)) and oddity.is_altered)
+      not (result is some(event) and event.doubt is some(:odd(oddity)) and oddity.is_altered())
     }
   }
 

@@ -1,6 +1,6 @@
 // When an event may really have happened, given a timestamp from a coarse clock.
 import ./clocks { DiskClock, Grid, Tick }
-import ./times { Instant, Stamp }
+import ./times { Instant, Stamp, second }
 
 // Both ends are included.
 pub data Window { earliest: i128, latest: i128 } where earliest <= latest
@@ -12,6 +12,24 @@ pub spec fn could_record(grid: Grid, tick: Tick, moment: i128, at: Instant) -> B
   rounded_down = at <= moment < at + grid.nanos + 2 * tick.nanos
   rounded_up = at - grid.nanos < moment <= at + 2 * tick.nanos
   rounded_down or (grid == :two_seconds and rounded_up)
+}
+
+// Whether `moment` is within the margin that this estimate of a clock gives to `at`. Where
+// `could_record` is about a real clock, this is about the program's allowance for one. It takes in
+// every moment that the real clock could have recorded as `at`, as `review.margin_covers` proves.
+pub spec fn is_within_margin(clock: DiskClock, stamp: Stamp, moment: i128, at: Instant) -> Bool {
+  clock.grids.get(stamp) is some(grid)
+    and (at <= moment <= at + grid.nanos + 2 * clock.tick.nanos
+      or (grid == :two_seconds and at - grid.nanos <= moment <= at))
+}
+
+// The two ends of that margin.
+pub spec fn earliest(at: Instant, stamp: Stamp, clock: DiskClock) -> Int {
+  if clock.grids.get(stamp) == :two_seconds { at - 2 * second } else { at }
+}
+
+pub spec fn latest(at: Instant, stamp: Stamp, clock: DiskClock) -> Int {
+  at + (clock.grids.get(stamp)?.nanos else 0) + 2 * clock.tick.nanos
 }
 
 pub spec fn Window.holds(self, moment: i128) -> Bool { @earliest <= moment <= @latest }
@@ -40,6 +58,10 @@ pub fn around(at: Instant, grid: Grid, tick: Tick) -> Window {
 }
 
 pub fn on_disk(at: Instant, stamp: Stamp, clock: DiskClock) -> Window {
+  claim every moment: i128 {
+    result.holds(moment) == is_within_margin(clock, stamp, moment, at)
+  }
+
   grid = clock.grids.get(stamp) else panic("a disk has a grid for each kind of time that's on it")
   around(at, grid, clock.tick)
 }

@@ -3,13 +3,14 @@ import system
 import ./evidence { File }
 import ./names
 import ./oddities { Oddity }
+import ./reversals { Reversal }
 import ./review { Doubt, Review }
 import ./times { Stamp }
 
 pub fn describe_doubt(doubt: Doubt) -> Text {
   match doubt {
     :disturbed => "changed during the scan"
-    :odd(oddity) => "{if oddity.is_altered { "altered" } else { "doubtful" }}: {oddity.title}"
+    :odd(oddity) => "{if oddity.is_altered() { "altered" } else { "doubtful" }}: {oddity.title()}"
   }
 }
 
@@ -20,9 +21,8 @@ pub fn describe_evidence(oddity: Oddity, file: File, review: Review) -> List<Tex
   })
 
   lines.push(match oddity {
-    :modified_before_born | :device_before_born => describe_reversal(file, :modified, :born)
-    :modified_after_changed | :device_after_changed => describe_reversal(file, :changed, :modified)
-    :changed_before_born => describe_reversal(file, :changed, :born)
+    :altered(reversal) => describe_reversal(file, reversal)
+    :terminal_write(excuse) => describe_reversal(file, excuse.reversal)
     :in_future => "The scan ended at {times.show(review.found.period.ended)}."
     :whole_second =>
       "The modification time has no fraction of a second, though the change time does."
@@ -31,7 +31,8 @@ pub fn describe_evidence(oddity: Oddity, file: File, review: Review) -> List<Tex
   lines
 }
 
-fn describe_reversal(file: File, earlier: Stamp, later: Stamp) -> Text {
+fn describe_reversal(file: File, reversal: Reversal) -> Text {
+  (earlier, later) = (reversal.earlier, reversal.later)
   (some(from), some(to)) =
     (file.time(earlier), file.time(later)) else panic("only known times contradict each other")
   "It was {earlier.name} {times.show_span(to - from)} before it was {later.name}, which is more"
