@@ -53,10 +53,10 @@ pub spec fn could_be_one_file(one: Sighting, other: Sighting) -> Bool {
 // How a file is known to have changed during the scan.
 pub type Disturbance =
   | differs(Status)      // It was seen again, with this status.
-  | names_differ         // The two looks found it under different names.
-  | appeared             // Only the second look found it.
-  | vanished             // Only the first look found it.
-  | changed_after_start  // Both looks agree, but on a change time that may be within the scan.
+  | names_differ         // The two walks found it under different names.
+  | appeared             // Only the second walk found it.
+  | vanished             // Only the first walk found it.
+  | changed_after_start  // Both walks agree, but on a change time that may be within the scan.
 
 // A file of any kind, including a folder or a symbolic link, as it was first seen.
 pub data File {

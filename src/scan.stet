@@ -4,13 +4,13 @@ import system { FileTime }
 import tasks
 import ./births { Births, Reading }
 import ./clocks { Tick }
+import ./combining
 import ./evidence { Evidence, Period }
 import ./inodes { Register }
 import ./inside
-import ./looks
-import ./stat_tool
+import ./stat_tool { StatTool }
 import ./times { Instant }
-import ./walks { Look }
+import ./walks { Walk }
 
 const longest_lag = Duration.from_ms(Tick.hz_64.lag().ceil_div(times.millisecond))
 
@@ -19,22 +19,24 @@ const longest_lag = Duration.from_ms(Tick.hz_64.lag().ceil_div(times.millisecond
 pub fn scan(folder: Path) -> Evidence {
   // Each file is listed once.
   claim if succeeds {
-    result.files.all_distinct(file => file.status.id) and look.calls.size == 2
+    result.files.all_distinct(file => file.status.id) and walks.walk.calls.size == 2
   }
 
   // It has every name that either walk found it under, and is marked if it didn't hold still.
   claim if succeeds {
-    last look_twice returned (earlier, later)
-      and looks.hides_nothing(result.files, earlier.sightings, result.period)
-      and looks.hides_nothing(result.files, later.sightings, result.period)
+    last walk_twice returned (earlier, later)
+      and combining.hides_nothing(result.files, earlier.sightings, result.period)
+      and combining.hides_nothing(result.files, later.sightings, result.period)
   }
 
   // Nothing is added or marked once the walks have been combined.
-  claim if succeeds { last looks.combine returned files and files == result.files }
+  claim if succeeds {
+    last combining.combine returned files and files == result.files
+  }
 
   // Whatever either walk couldn't read is listed.
   claim if succeeds {
-    every look returned seen {
+    every walks.walk returned seen {
       every unread in seen.unread { result.unread.has(unread) }
     }
   }
@@ -42,31 +44,32 @@ pub fn scan(folder: Path) -> Evidence {
   started = now()
   top = io.Folder.open_to_read(folder)
 
-  // Timestamps lag. Without this pause, a change during the first look could be dated before it.
+  // Timestamps lag. Without this pause, a change during the first walk could be dated before it.
   if tasks.sleep(longest_lag) is not :woke { fail io.error(folder, :canceled) }
 
-  var (first, second) = look_twice(folder, top, started)
+  var stat = StatTool(folder)
+  var (first, second) = walk_twice(top, started, edit stat)
   period = Period { started, ended: now() }
   spec (one, two) = (first.sightings, second.sightings)
-  files = looks.combine(take first.sightings, take second.sightings, period)
-  proof looks.nothing_is_hidden(files, one, two, period)
+  files = combining.combine(take first.sightings, take second.sightings, period)
+  proof combining.nothing_is_hidden(files, one, two, period)
   Evidence {
     files,
     unread: Set.of(first.unread + second.unread).keys(),
     period,
-    is_stat_inside: first.is_stat_inside or second.is_stat_inside,
+    is_stat_inside: stat.was_inside,
     real_path: inside.path_of(top.handle),
   }
 }
 
 fn now() -> Instant { times.of_file_time(FileTime.of(Clock.now())) }
 
-// `top` is the open `folder`. A birth time that either walk learns may serve both, so the files are
-// told apart only after the second.
-fn look_twice(folder: Path, top: io.Folder, started: Instant) -> (Look, Look) {
+// A birth time that's learned after either walk may serve both, so the files are told apart only
+// after the second.
+fn walk_twice(top: io.Folder, started: Instant, edit stat: StatTool) -> (Walk, Walk) {
   // Neither walk's findings are lost.
   claim if succeeds {
-    every look returned seen {
+    every walks.walk returned seen {
       evidence.is_faithful(result.0.sightings, seen.sightings)
         or evidence.is_faithful(result.1.sightings, seen.sightings)
     }
@@ -81,8 +84,10 @@ fn look_twice(folder: Path, top: io.Folder, started: Instant) -> (Look, Look) {
   }
 
   var known = Births()
-  var first = look(folder, top, edit known)
-  var second = look(folder, top, edit known)
+  var first = walks.walk(top)
+  collect_births(first, edit stat, edit known)
+  var second = walks.walk(top)
+  collect_births(second, edit stat, edit known)
   known.fill_in(edit first.sightings)
   known.fill_in(edit second.sightings)
 
@@ -92,8 +97,8 @@ fn look_twice(folder: Path, top: io.Folder, started: Instant) -> (Look, Look) {
   (first, second)
 }
 
-fn look(folder: Path, top: io.Folder, edit known: Births) -> Look {
-  var seen = walks.walk(top)
+// Keeps the birth times that the walk learned, and asks `stat` for the others.
+fn collect_births(seen: Walk, edit stat: StatTool, edit known: Births) {
   for sighting in seen.sightings {
     if sighting.birth is :unavailable { continue }
 
@@ -101,6 +106,5 @@ fn look(folder: Path, top: io.Folder, edit known: Births) -> Look {
     known.record(sighting.status.id, reading)
   }
 
-  seen.is_stat_inside = stat_tool.learn_births(folder, seen.sightings, edit known)
-  seen
+  stat.learn_births(seen.sightings, edit known)
 }

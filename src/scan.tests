@@ -164,12 +164,12 @@ test "files that another program changes during the scan are marked, and no othe
   expect files.size == 6
 }
 
-test "the first look begins only once the clock's lag has passed" {
+test "the first walk begins only once the clock's lag has passed" {
   period = scan("job").period
   expect period.ended - period.started >= 2 * 15_625_000
 }
 
-test "a write during that pause is already there for the first look" {
+test "a write during that pause is already there for the first walk" {
   sim.set_max_delay(0ms)
   _ = tasks.sleep(1m)
   var found: Evidence? = none

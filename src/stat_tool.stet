@@ -15,29 +15,36 @@ const pointer_bytes = 8
 const max_path_bytes = 4_095  // Linux refuses a longer path.
 const batches_at_once = 4
 
+// The uses of `stat` during one scan of `folder`.
+pub type StatTool {
+  folder: Path,
+  pub readonly was_inside: Bool,  // whether it was ever passed over for being inside the folder
+}
+
+pub fn StatTool.new(take folder: Path) -> StatTool { StatTool { folder, was_inside: false } }
+
 // Asks about the sightings that `known` has nothing current for. Learns nothing if `stat` is
 // missing. It goes by name, and by now a name may lead to another file, so each answer says which
-// file it's about. Returns whether `stat` was ever passed over for being inside the folder.
-pub fn learn_births(folder: Path, sightings: [Sighting], edit known: Births) -> Bool {
-  top = exec.path_argument(folder)
+// file it's about.
+pub fn StatTool.learn_births(edit self, sightings: [Sighting], edit known: Births) {
+  top = exec.path_argument(@folder)
   all = batches(top, sightings, known)
-  if all.is_empty() { return false }
+  if all.is_empty() { return }
 
   under_review = Set.of(sightings.map(sighting => sighting.status.id))
   shares = all.chunks(all.size.ceil_div(batches_at_once)).list()
   replies = cores.map(shares, share => {
     share.map(batch => {
-      ask(batch.map(index => "{top}/{sightings[index].name}"), folder, under_review)
+      ask(batch.map(index => "{top}/{sightings[index].name}"), @folder, under_review)
     })
   })
 
   for share in replies {
     for reply in share {
+      if reply.program == :inside { @was_inside = true }
       for (id, reading) in reply.readings { known.record(id, reading) }
     }
   }
-
-  replies.any(share => share.any(reply => reply.program == :inside))
 }
 
 // The positions of the sightings to ask about, in groups that each fit in a command.

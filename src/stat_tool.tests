@@ -18,7 +18,8 @@ fn link(inode: Int) -> Sighting {
 }
 
 fn births_of(take sightings: List<Sighting>, take known: Births = Births()) -> List<Birth> {
-  _ = learn_births("job", sightings, edit known)
+  var stat = StatTool("job")
+  stat.learn_births(sightings, edit known)
   known.fill_in(edit sightings)
   sightings.map(sighting => sighting.birth)
 }
@@ -65,9 +66,9 @@ test "a long list is asked for in batches, and no name is left out" {
 
 test "a stat that's inside the folder isn't run, even if the walk didn't reach it" {
   answer_with("")
-  var known = Births()
-  expect learn_births(each("/", "/usr", "/usr/bin/"), [link(1)], edit known)
-  expect Exec.calls.is_empty()
+  var stat = StatTool(each("/", "/usr", "/usr/bin/")), known = Births()
+  stat.learn_births([link(1)], edit known)
+  expect stat.was_inside and Exec.calls.is_empty()
 }
 
 test "a stat that can't be examined isn't run" {

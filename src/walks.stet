@@ -15,28 +15,25 @@ import ./times { Instant }
 const max_open_folders = 32
 
 // What one walk through the folder came across.
-pub data Look {
-  sightings: List<Sighting> = [],
-  unread: List<Unread> = [],
-  is_stat_inside: Bool = false,
-}
+pub data Walk { sightings: List<Sighting> = [], unread: List<Unread> = [] }
 
 // A folder that the walk is inside. Its next entry is the last of `remaining`.
 data Level { name: Name, id: FileId, remaining: List<Entry> }
 
-// `opened` has the folders of the deepest levels. The top stays open, and isn't among them.
-type Walk { levels: List<Level> = [], opened: Deque<io.Folder> = Deque(), seen: Look = Look {} }
+// A walk in progress. `opened` has the folders of the deepest levels. The top stays open, and isn't
+// among them.
+type Walker { levels: List<Level> = [], opened: Deque<io.Folder> = Deque(), seen: Walk = Walk {} }
 
 // Visits each folder's names in byte order. Only folders get a birth time, since the system gives
 // one only for what's open. Fails if `top` itself can't be listed.
-pub fn walk(top: io.Folder) -> Look {
-  var state = Walk {}
-  state.enter(names.top, top)
-  while not state.levels.is_empty() { state.step(top) }
-  take state.seen
+pub fn walk(top: io.Folder) -> Walk {
+  var walker = Walker {}
+  walker.enter(names.top, top)
+  while not walker.levels.is_empty() { walker.step(top) }
+  take walker.seen
 }
 
-fn Walk.step(edit self, top: io.Folder) {
+fn Walker.step(edit self, top: io.Folder) {
   depth = @levels.size - 1
   if @opened.is_empty() and not @levels[depth].remaining.is_empty() {
     @reopen(top) catch e {
@@ -59,7 +56,7 @@ fn left_unread(level: Level, reason: FsError) -> List<Unread> {
     .sorted_by(unread => unread.name[..])
 }
 
-fn Walk.visit(edit self, top: io.Folder, name: Name, entry: Entry) {
+fn Walker.visit(edit self, top: io.Folder, name: Name, entry: Entry) {
   parent = @opened.last() else top
   metadata = match FileInfo.stat(parent.handle.entry(entry.name), follow: false) {
     :ok(found) => found
@@ -78,7 +75,7 @@ fn Walk.visit(edit self, top: io.Folder, name: Name, entry: Entry) {
   @hold(folder)
 }
 
-fn Walk.enter(edit self, name: Name, folder: io.Folder) {
+fn Walker.enter(edit self, name: Name, folder: io.Folder) {
   status = status_of(file_details.metadata_of(folder))
   @seen.sightings.push(Sighting { name, status, birth: birth_of(folder) })
 
@@ -91,18 +88,18 @@ fn Walk.enter(edit self, name: Name, folder: io.Folder) {
   @levels.push(level)
 }
 
-fn Walk.leave(edit self) {
+fn Walker.leave(edit self) {
   @levels.pop()
   _ = @opened.pop_back()
 }
 
-fn Walk.hold(edit self, take folder: io.Folder) {
+fn Walker.hold(edit self, take folder: io.Folder) {
   @opened.push_back(folder)
   if @opened.size > max_open_folders { _ = @opened.pop_front() }
 }
 
 // Finds the way back down from the top. Fails if a folder on it has been moved.
-fn Walk.reopen(edit self, top: io.Folder) {
+fn Walker.reopen(edit self, top: io.Folder) {
   for depth in 1..@levels.size {
     level = @levels[depth]
     folder = (@opened.last() else top).subfolder(names.last_part(level.name))

@@ -20,7 +20,7 @@ fn listed_so_far() -> List<Text> {
   })
 }
 
-fn expect_all_reported(listed: [Text], seen: Look) {
+fn expect_all_reported(listed: [Text], seen: Walk) {
   reported = seen.sightings.map(sighting => sighting.name) + seen.unread.map(unread => unread.name)
   for entry in listed { expect reported.any(name => names.last_part(name) == entry) }
 }
@@ -34,17 +34,17 @@ test "every name that was listed is reported, whatever becomes of it during the 
     each(0, 1, 2, 3, 5, 8, 41, 74, 77, 79),
   )
   top = make_job()
-  var state = Walk {}
-  state.enter(names.top, top)
-  for _ in 0..steps { state.step(top) }
+  var walker = Walker {}
+  walker.enter(names.top, top)
+  for _ in 0..steps { walker.step(top) }
 
   listed_early = listed_so_far()
   if fate == :removed { top.remove_tree(victim) } else { top.rename(victim, "moved") }
   if fate == :replaced { top.make_folders(victim) }
 
   resumed_at = listed_so_far().size  // Removing a tree lists it too.
-  while not state.levels.is_empty() { state.step(top) }
-  expect_all_reported(listed_early + listed_so_far()[resumed_at..], state.seen)
+  while not walker.levels.is_empty() { walker.step(top) }
+  expect_all_reported(listed_early + listed_so_far()[resumed_at..], walker.seen)
 }
 
 test "every name that was listed is reported, whichever call fails" {

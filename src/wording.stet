@@ -39,6 +39,7 @@ fn describe_reversal(file: File, reversal: Reversal) -> Text {
     + " than the clock's coarseness explains."
 }
 
+// To the reviewer, a walk is called a look.
 pub fn describe_disturbance(file: File, name: Str) -> Text? {
   what = match try file.disturbance {
     :differs(later) =>

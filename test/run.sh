@@ -116,7 +116,7 @@ expect_no_text out 'changed  cleanup'
 expect_text out "Note: the log's clock"
 expect_exit 0 "$PROGRAM" before failed "at:$logged" modified:cleanup
 
-# A stand-in for `stat`, which is run between the two looks, plays a job that's still writing.
+# A stand-in for `stat`, which is run between the two walks, plays a job that's still writing.
 mkdir busy bin
 touch busy/log busy/quiet busy/scratch
 ln -s log busy/link

@@ -1,5 +1,5 @@
 // Combines two walks through the folder into one list of files, and marks those that changed.
-part proofs/looks
+part proofs/combining
 
 import ./clocks { Grid, Tick }
 import ./evidence { Disturbance, File, FileId, Period, Sighting }
@@ -202,7 +202,7 @@ fn compare(file: File, again: read File?, period: Period) -> Disturbance? {
 // the scan, and FAT may round it up to after the scan. The scan has already waited out the clock's
 // lag.
 fn may_be_during(changed: Instant, period: Period) -> Bool {
-  // No change between the first look and the end of the scan is missed, on any disk.
+  // No change between the first walk and the end of the scan is missed, on any disk.
   claim every moment: i128, grid: Grid, tick: Tick {
     if period.started + 2 * tick.nanos <= moment <= period.ended
         and changed % grid.nanos == 0

@@ -1,5 +1,5 @@
 // Lemmas about `combine` and the list that it returns.
-part of looks
+part of combining
 
 proof fn merger_has_names(id: FileId, merged: File?, walk: [Sighting]) {
   require is_merger(merged, of_file(walk, id))
