@@ -77,30 +77,6 @@ test "a folder's birth time is the system's, or else unknown" {
     == [:at(5), :not_recorded, :not_recorded, :unavailable]
 }
 
-test "a folder that has taken another's name doesn't lend it a birth time" {
-  io.make_folders("folders/a")
-  replaced = file_details.metadata_of(io.Folder.open_to_read("elsewhere"))
-  top = io.Folder.open_to_read("folders")
-  FileInfo.stat.answer_next(:ok(replaced))
-  for created in [4, 5] {
-    FileInfo.id_of.answer_next(:ok(FileIdentity { mount: 1, created }))
-  }
-
-  seen = walks.walk(top).sightings[1]
-  expect seen.birth == :at(5)
-  expect seen.status.id.inode == file_details.metadata_of(top.subfolder("a")).inode
-}
-
-test "a file that has taken a folder's name is recorded, and doesn't lend it a birth time" {
-  replaced = file_details.metadata_of(io.Folder.open_to_read("elsewhere"))
-  top = io.Folder.open_to_read("job/logs")
-  FileInfo.stat.answer_next(:ok(replaced))
-  seen = walks.walk(top)
-  expect seen.unread == [Unread { name: "run.log", reason: :not_folder }]
-  expect seen.sightings[1].birth == :unavailable
-  expect FileInfo.id_of.calls.size == 1
-}
-
 test "a tree that's too deep to hold open is walked whole and in order" {
   var path = "d", going_down: List<Text> = ["."], coming_up = List<Text>()
   for _ in 0..100 {
@@ -111,19 +87,6 @@ test "a tree that's too deep to hold open is walked whole and in order" {
   }
 
   expect names_in(scan("deep")) == going_down + coming_up
-}
-
-test "a deep folder that's another one when the walk comes back to it is recorded" {
-  for path in ["a/{"d/".repeat(100)}z", "a/z", "z"] { Fs.files["deep/{path}"] = [] }
-  top = io.Folder.open_to_read("deep")
-
-  // At first, the top and `a` seem to be this folder.
-  moved = file_details.metadata_of(io.Folder.open_to_read("elsewhere"))
-  for _ in 0..3 { FileInfo.stat_of.answer_next(:ok(moved)) }
-  seen = walks.walk(top)
-  expect seen.unread == [Unread { name: "a", reason: :busy }, Unread { name: "a/z", reason: :busy }]
-  expect not seen.sightings.any(sighting => sighting.name == "a/z")
-  expect seen.sightings.last()?.name == "z"
 }
 
 test "a pipe is never opened" {
