@@ -38,22 +38,14 @@ fn Walker.step(edit self, top: io.Folder) {
   if @opened.is_empty() and not @levels[depth].remaining.is_empty() {
     @reopen(top) catch e {
       @seen.unread.push(Unread { name: @levels[depth].name, reason: e.reason })
-      @seen.unread.append(left_unread(@levels[depth], e.reason))
       @opened.clear()
-      return @leave()
+      return @give_up(e.reason)
     }
   }
 
   entry = @levels[depth].remaining.pop() else return @leave()
   name = names.join(@levels[depth].name, entry.text())
   @visit(top, name, entry) catch e { @seen.unread.push(Unread { name, reason: e.reason }) }
-}
-
-// The names that were listed in a folder that the walk has to give up on.
-fn left_unread(level: Level, reason: FsError) -> List<Unread> {
-  level.remaining
-    .map(entry => Unread { name: names.join(level.name, entry.text()), reason })
-    .sorted_by(unread => unread.name[..])
 }
 
 fn Walker.visit(edit self, top: io.Folder, name: Name, entry: Entry) {
@@ -79,18 +71,25 @@ fn Walker.enter(edit self, name: Name, folder: io.Folder) {
   status = status_of(file_details.metadata_of(folder))
   @seen.sightings.push(Sighting { name, status, birth: birth_of(folder) })
 
-  var level = Level { name, id: status.id, remaining: [] }
-  list_last_first(folder, edit level.remaining) catch e {
-    @seen.unread.append(left_unread(level, e.reason))
+  depth = @levels.size
+  @levels.push(Level { name, id: status.id, remaining: [] })
+  list_last_first(folder, edit @levels[depth].remaining) catch e {
+    @give_up(e.reason)
     fail e
   }
-
-  @levels.push(level)
 }
 
 fn Walker.leave(edit self) {
   @levels.pop()
   _ = @opened.pop_back()
+}
+
+// Leaves the deepest level, whose folder isn't in `opened`, and records each name that it had left
+// as unread. The folder's own name is recorded by `step`.
+fn Walker.give_up(edit self, reason: FsError) {
+  level = @levels.pop() else panic("the walk is inside a folder")
+  left = level.remaining.map(entry => Unread { name: names.join(level.name, entry.text()), reason })
+  @seen.unread.append(left.sorted_by(unread => unread.name[..]))
 }
 
 fn Walker.hold(edit self, take folder: io.Folder) {
