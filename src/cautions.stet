@@ -26,7 +26,7 @@ fn links_among(review: Review, asked: [When]) -> List<Name> {
   var links = Map<Size, Name>()
   for when in asked {
     if when is :event(subject)
-        and whens.find(review, subject.name) is some(index)
+        and review.found.find(subject.name) is some(index)
         and review.found.files[index].status.kind == :link
         and not links.has(index) {
       links[index] = subject.name

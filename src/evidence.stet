@@ -81,10 +81,14 @@ pub data Evidence {
   real_path: Text? = none,       // where the folder was as the scan ended, if the system could say
 }
 
+// The position of the first file that has this name.
+pub fn Evidence.find(self, name: Str) -> Size? {
+  @files.find_where(file => file.name == name or file.other_names.has(name))
+}
+
 // A name that was listed counts, even if it couldn't be examined.
 pub fn Evidence.came_across(self, name: Str) -> Bool {
-  @files.any(file => file.name == name or file.other_names.has(name))
-    or @unread.any(unread => unread.name == name)
+  @find(name) is not none or @unread.any(unread => unread.name == name)
 }
 
 // Tools and disk images write zero where they have no birth time.

@@ -11,29 +11,33 @@ import ./names
 import ./narrowing { Narrowing }
 import ./outputs { Output }
 import ./questions { Verdict }
+import ./refusals { Refusal }
 import ./report
-import ./requests { Options, Refusal }
+import ./requests { Options }
 import ./review { Review }
 import ./scan
 import ./stat_tool
 import ./whens { NotFound, When }
 
-// Looking changes nothing: the program only reads, apart from running the one `stat` command that
-// package.stet allows, and saving the report.
-claim never uses files except [files.read, exec.run, destinations.locate, outputs.save]
-
-// Even opening a file to read would break a lease on it. These calls open only folders.
+// These are the program's only ways to reach a file. Even opening one to read would break a lease.
 claim never uses files except [
+  // These open a folder, and list one.
   io.Folder.open_to_read,
   io.Folder.subfolder,
   FileInfo.read_names,
+
+  // These fetch a status, or find where a path leads.
   FileInfo.stat,
   FileInfo.stat_of,
   FileInfo.id_of,
   FileInfo.real_path_of,
-  exec.run,
-  exec.which,
   Disk.real_path,
+
+  // These find and run the one `stat` command that package.stet allows.
+  exec.which,
+  exec.run,
+
+  // These save the report, and each has a list of its own.
   destinations.locate,
   outputs.save,
 ]

@@ -1,6 +1,7 @@
 // Decides which of a review's files and events a report shows.
 import ./evidence { File }
-import ./requests { Refusal, Request }
+import ./refusals { Refusal }
+import ./requests { Request }
 import ./review { Event, Review }
 import ./times { Span, Stamp }
 import ./whens { Dated, NotFound, When }

@@ -5,7 +5,7 @@ import io
 import system { Disk, FsError, OpenFile }
 import ./destinations { Destination }
 import ./evidence { Evidence }
-import ./requests { Refusal }
+import ./refusals { Refusal }
 
 pub data Output {
   file: cli.Setting?,  // save the report to FILE, outside FOLDER, instead of printing it

@@ -1,4 +1,5 @@
 import ./evidence { Unread }
+import ./refusals
 import ./requests { Request }
 import ./samples { at_second, file, folder, night, review_of, written }
 import ./times { millisecond }
@@ -416,7 +417,7 @@ test "a narrowed report has just the full one's events that pass, and counts the
   review = review_of(files)
   (first, last) = (from else 0, to else 9)
   if first > last {
-    expect report_on(review, samples.request(options)) fails requests.Refusal { .. }
+    expect report_on(review, samples.request(options)) fails refusals.Refusal { .. }
     return
   }
 

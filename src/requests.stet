@@ -1,6 +1,7 @@
 // Reads which part of the timeline the reviewer asked for.
 import cli
 import ./names { Name }
+import ./refusals { Refusal }
 import ./times { Span }
 import ./whens { When }
 
@@ -29,13 +30,6 @@ pub data Request {
   only: List<Name> = [],
   skip: List<Name> = [],
 } where last is none or (from is none and to is not none)
-
-// The message names the option that's at fault.
-pub data Refusal { message: Text }
-
-pub fn Refusal.new(option: Str, value: Str, reason: Str) -> Refusal {
-  Refusal { message: "{option} {names.show(value)}: {reason}" }
-}
 
 pub fn parse(options: Options) -> Request {
   if options.last is not none {

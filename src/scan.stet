@@ -1,4 +1,5 @@
 // Collects the evidence from the disk. It reads no file's contents, and follows no link.
+import exec
 import io
 import system { FileTime }
 import tasks
@@ -17,6 +18,9 @@ const longest_lag = Duration.from_ms(Tick.hz_64.lag().ceil_div(times.millisecond
 // Walks the folder twice, to notice what changes meanwhile. Fails if the folder itself can't be
 // read. Trouble further down is recorded in the evidence.
 pub fn scan(folder: Path) -> Evidence {
+  // Looking changes nothing: apart from running `stat`, the scan only reads.
+  claim never uses files except [files.read, exec.run]
+
   // Each file is listed once.
   claim if succeeds {
     result.files.all_distinct(file => file.status.id) and walks.walk.calls.size == 2

@@ -68,11 +68,7 @@ pub spec fn position_of(review: Review, name: Str) -> Size? {
   review.found.files.find_where(file => file.has_name(name))
 }
 
-pub fn find(review: Review, name: Str) -> Size? {
-  review.found.files.find_where(file => file.name == name or file.other_names.has(name))
-}
-
-fn locate(review: Review, name: Str) -> Size { find(review, name) else fail NotFound { name } }
+fn locate(review: Review, name: Str) -> Size { review.found.find(name) else fail NotFound { name } }
 
 pub spec fn When.is_missing(self, review: Review) -> Bool {
   self is :event(subject) and position_of(review, subject.name) is none
