@@ -1,11 +1,11 @@
-import ./samples { at_second, file, night, request, review_of, written }
+import ./samples { at_beat, at_second, file, night, request, review_of, written }
 
 // The files whose modification is shown. Each time has a margin of 20 ms after it.
 fn shown(options: Str) -> Text {
   review = review_of([
     written("a", night),
-    written("b", night + 13_700_001),
-    written("c", night + 27_400_002),
+    written("b", at_beat(1)),
+    written("c", at_beat(2)),
     file("copy", night, at_second(-60), night),
     File { ..file("busy", none, at_second(9), night), disturbance: :vanished },
   ])

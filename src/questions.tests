@@ -70,8 +70,8 @@ test "beside a moment, an event keeps its doubts and cautions" {
 
 type Halves = Int where 0 <= it <= 2
 
-// A write that happened at `moment`, on a disk of its own. Its clock is also `behind` half ticks.
-fn written(name: Str, device: Int, moment: i128, tick: Tick, behind: Halves, grid: Grid) -> File {
+// What a disk of its own keeps of a write at `moment`. Its clock is also `behind` half ticks.
+fn recorded(name: Str, device: Int, moment: i128, tick: Tick, behind: Halves, grid: Grid) -> File {
   reading = moment - moment % tick.nanos - behind * tick.nanos / 2
   stored = reading - reading % grid.nanos
   file(name, stored, stored, stored, device)
@@ -86,8 +86,8 @@ test "a yes or a no is right about what really happened, on any two of Linux's d
   unit = each(700_001, 7_000_001, 700_000_001)
   moments = offsets.map(offset => i128(offset) * unit + night)
   files = [
-    written("a", 1, moments[0], tick, behind[0], grids[0]),
-    written("b", 2, moments[1], tick, behind[1], grids[1]),
+    recorded("a", 1, moments[0], tick, behind[0], grids[0]),
+    recorded("b", 2, moments[1], tick, behind[1], grids[1]),
   ]
 
   verdict = answer("born:a", "modified:b", files).verdict

@@ -1,7 +1,7 @@
 import ./evidence { Unread }
 import ./refusals
 import ./requests { Request }
-import ./samples { at_second, file, folder, night, review_of, written }
+import ./samples { at_beat, at_second, file, folder, night, review_of, written }
 import ./times { millisecond }
 
 fn report_on(review: Review, request: Request = Request {}) -> Text {
@@ -68,12 +68,11 @@ type Beat = Int where 0 <= it <= 9
 test "the printed timeline has each known time once, with its mark, and splits no tie" (
   lives: List<(Beat?, Beat, Beat, Bool)>,
 ) {
-  // No kernel has this tick, so times within 20 ms are tied: one beat apart, but not two.
   var files = List<File>()
   for index, (born, modified, changed, is_busy) in lives {
-    [birth, write, change] = [born else 0, modified, changed].map(beat => night + beat * 13_700_001)
-      else panic("three times")
-    var made = file("f{index}", born.map(_ => times.Instant(birth)), write, change)
+    [birth, write, change] =
+      [born else 0, modified, changed].map(beat => at_beat(beat)) else panic("three times")
+    var made = file("f{index}", born.map(_ => birth), write, change)
     if is_busy { made.disturbance = :vanished }
     files.push(made)
   }
@@ -91,7 +90,7 @@ test "the printed timeline has each known time once, with its mark, and splits n
       beat = known else continue
       [row] = shown.filter(row => row.name == "f{index}" and row.stamp == stamp)
         else panic("{stamp}:f{index} isn't shown just once")
-      expect row.time == times.show(night + beat * 13_700_001)
+      expect row.time == times.show(at_beat(beat))
       expect row.mark.cut(':').0
         == if is_busy { "[changed during the scan]" } else if is_altered { "[altered" } else { "" }
       placed.push((beat, row.step))
@@ -291,11 +290,7 @@ fn headings(review: Review, take skip: List<Text>) -> List<Text> {
 }
 
 test "tied and chain describe the rows that are shown" {
-  review = review_of([
-    written("a", night),
-    written("b", night + 13_700_001),
-    written("c", night + 27_400_002),
-  ])
+  review = review_of([written("a", night), written("b", at_beat(1)), written("c", at_beat(2))])
   expect headings(review, ["c"]) == ["Step 1: tied, so their order is unknown"]
   expect headings(review, ["a", "c"]) == ["Step 1"]
   expect headings(review, ["b"])
@@ -384,8 +379,6 @@ test "the bound that --last stands for is stated" {
   shown = report_on(troubled_job(), samples.request("--to born:out --last {span}"))
   expect shown.contains("BOUNDS (UTC)\n  From  {start}\n  To    ")
 }
-
-fn at_beat(beat: Beat) -> times.Instant { night + beat * 13_700_001 }
 
 fn moment_at(beat: Beat) -> Text { "at:{times.show(at_beat(beat)).replace(" ", "T")}Z" }
 

@@ -13,6 +13,9 @@ pub const night = 1_799_114_400_123_456_789
 
 pub fn at_second(seconds: Int) -> Instant { i128(seconds) * second + night }
 
+// No kernel has this tick, so times within 20 ms are tied: one beat apart, but not two.
+pub fn at_beat(beats: Int) -> Instant { i128(beats) * 13_700_001 + night }
+
 pub fn file(
   name: Str,
   born: Instant?,
