@@ -8,7 +8,8 @@ import subprocess
 import sys
 from string import ascii_lowercase
 
-PROGRAM = os.environ["PROGRAM"]
+from helpers import has_births, run
+
 STAT = shutil.which("stat")
 MAKERS = {"file": ": >", "link": "ln -s nowhere", "folder": "mkdir", "pipe": "mkfifo"}
 SEVERAL_NAMES = re.compile(r"^  ([a-z])\b.* (is also|was also seen as) ([a-z](?:, [a-z])*)\b", re.M)
@@ -68,9 +69,9 @@ def check(seed, timing):
     files = [early | late for early, late in zip(before, after) if early | late]
 
     path = f"{os.getcwd()}/bin:{os.environ['PATH']}"
-    shown = subprocess.check_output(
-        [PROGRAM, "show", folder], env={**os.environ, "PATH": path}, text=True, timeout=60
-    )
+    ran = run("show", folder, env={**os.environ, "PATH": path})
+    assert ran.returncode == 0, ran
+    shown = ran.stdout
     story = f"seed {seed}\n{changes}\n{shown}"
 
     # Only a file that was gone before stat could answer, and isn't a folder, has no birth time.
@@ -94,7 +95,7 @@ def check(seed, timing):
 
 
 os.mkdir("bin")
-if subprocess.check_output([STAT, "--format=%W", "bin"]).strip() == b"0":
+if not has_births():
     print("This disk has no birth times, so files with one inode number can't be told apart.")
     sys.exit()
 for seed in range(60):

@@ -1,18 +1,17 @@
 #!/usr/bin/env python3
 """Runs both commands on a wide folder, a deep one, and a file with many names."""
+import functools
 import os
 import resource
 import subprocess
 
-PROGRAM = os.environ["PROGRAM"]
+import helpers
+from helpers import has_births
+
 FILES = int(os.environ.get("FILES", 30_000))
 LINKS = 5_000
 DEPTH = 300  # With these names, the deepest paths are too long for the system to take whole.
-
-
-def run(*arguments):
-    return subprocess.run([PROGRAM, *arguments], capture_output=True, text=True, timeout=300)
-
+run = functools.partial(helpers.run, timeout=300)
 
 os.mkdir("job")
 for number in range(FILES):
@@ -42,10 +41,9 @@ assert open("report.txt").read() == run("show", "job").stdout
 
 rows = [line for line in shown.stdout.splitlines() if line.startswith("    2")]
 entries = 1 + (FILES + 999) // 1000 + FILES + LINKS + DEPTH + 1
-has_births = subprocess.check_output(["stat", "--format=%W", "job"]).strip() != b"0"
 for stamp in ["modified", "changed"]:
     assert sum(stamp in row for row in rows) == entries, stamp
-if has_births:
+if has_births():
     # Only the file at the bottom is out of stat's reach.
     assert sum("born" in row for row in rows) == entries - 1
     assert "/bottom has an unknown birth time" in shown.stdout
@@ -56,7 +54,7 @@ narrowed = run("show", "job", "--to", "at:9999-01-01T00:00:00Z", "--last", "9999
                "--skip", "batch0", *skips)
 assert narrowed.returncode == 0, narrowed.stderr
 assert "  hard999 is also batch0/part0, hard0, " in narrowed.stdout
-left_out, total = (3_000, 3 * entries - 1) if has_births else (2_000, 2 * entries)
+left_out, total = (3_000, 3 * entries - 1) if has_births() else (2_000, 2 * entries)
 assert narrowed.stdout.endswith(f"Left out: {left_out} of {total} events, 0 of them in doubt.\n")
 
 asked = run("before", "job", "modified:hard7", f"changed:soft{LINKS - 1}")
@@ -68,7 +66,7 @@ os.makedirs(stem)
 folder = os.open(stem, os.O_RDONLY)
 for letter, size in [("a", 4_095), ("b", 4_096)]:
     os.close(os.open(letter * (size - len(stem) - 1), os.O_CREAT, dir_fd=folder))
-if has_births:
+if has_births():
     gaps = run("show", "edge").stdout
     assert gaps.count("unknown birth time") == 1 and "b has an unknown birth time" in gaps
 

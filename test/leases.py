@@ -7,7 +7,7 @@ import signal
 import subprocess
 import time
 
-PROGRAM = os.environ["PROGRAM"]
+from helpers import PROGRAM, has_births, run
 
 os.mkdir("job")
 held = os.open("job/held", os.O_CREAT | os.O_RDWR)
@@ -27,11 +27,11 @@ signal.signal(signal.SIGIO, give_up_lease)
 fcntl.fcntl(held, fcntl.F_SETLEASE, fcntl.F_WRLCK)
 
 before = stat("%.9W %.9Y %.9Z")
-shown = subprocess.run([PROGRAM, "show", "job"], capture_output=True, text=True, timeout=60)
+shown = run("show", "job")
 assert shown.returncode == 0, shown
 assert stat("%.9W %.9Y %.9Z") == before, "looking changed the file's times"
 assert fcntl.fcntl(held, fcntl.F_GETLEASE) == fcntl.F_WRLCK, "looking broke the lease"
-if stat("%W") != "0":
+if has_births():
     assert "unknown birth time" not in shown.stdout, shown.stdout
 
 # The lease is taken once the scan is under way.

@@ -6,11 +6,7 @@ import subprocess
 import threading
 import time
 
-PROGRAM = os.environ["PROGRAM"]
-
-
-def run(*arguments):
-    return subprocess.run([PROGRAM, *arguments], capture_output=True, text=True, timeout=60)
+from helpers import has_births, run
 
 
 def times_of(paths):
@@ -75,5 +71,5 @@ for report in reports:
     assert "altered" not in report.stdout
     assert not any("quiet" in row and "during" in row for row in report.stdout.splitlines())
 assert any("log  [changed during the scan]" in report.stdout for report in reports)
-if subprocess.check_output(["stat", "--format=%W", "busy"]).strip() != b"0":
+if has_births():
     assert not any("log has an unknown birth time" in report.stdout for report in reports)

@@ -5,14 +5,15 @@ import random
 import re
 import subprocess
 
-PROGRAM = os.environ["PROGRAM"]
+from helpers import has_births, run
+
 VISIBLE = "af0 -=#~*!$`'\"\\é日"
 HIDDEN = "\x01\t\n\x7f\xa0\xad\u200b\u200d\u202e\u3000\u3164\ufe0f\ufeff\U000e0041\U0010feff"
 PIECES = [char.encode() for char in VISIBLE + HIDDEN] + [b"\xff", b"\xe2\x80"]
 
 
-def run(*arguments):
-    ran = subprocess.run([PROGRAM, *arguments], capture_output=True, timeout=60)
+def visible_output(*arguments):
+    ran = run(*arguments, text=False)
     printed = (ran.stdout + ran.stderr).decode()
     unexpected = {char for char in printed if not " " <= char <= "~"} - set(VISIBLE + "\n")
     assert not unexpected, ascii(unexpected)
@@ -36,18 +37,18 @@ for name in names:
     os.link(b"job/" + name, b"job/links/" + name)
     os.link(b"job/" + name, b"elsewhere/" + name)
 
-shown = run("show", "job")
+shown = visible_output("show", "job")
 pairs = re.findall(r"^  (.*) is also (.*)$", shown, re.M)
 listed = pasted(word for pair in pairs for word in pair)
 assert sorted(listed) == sorted(names + [b"links/" + name for name in names])
-if subprocess.check_output(["stat", "--format=%W", "job"]).strip() != b"0":
+if has_births():
     assert "birth time" not in shown, shown
 
 for name in rng.sample(names, 10):
-    answer = run("before", "job", b"changed:" + name, b"changed:links/" + name)
+    answer = visible_output("before", "job", b"changed:" + name, b"changed:links/" + name)
     assert pasted(re.findall(r"^  \d\S+ \S+  changed   (.*)$", answer, re.M)) == [
         name,
         b"links/" + name,
     ], answer
-    refusal = run("before", "job", b"born:gone/" + name, "born:.")
+    refusal = visible_output("before", "job", b"born:gone/" + name, "born:.")
     assert pasted(re.findall(r"timeline: (.*) isn't in", refusal)) == [b"gone/" + name], refusal

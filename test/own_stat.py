@@ -1,18 +1,14 @@
 #!/usr/bin/env python3
 """Draws the environment that a hook inherits. No file in the folder may be run or opened."""
-import ctypes
 import os
 import random
 import shutil
-import struct
-import subprocess
 from pathlib import Path
 
-PROGRAM = os.environ["PROGRAM"]
+from helpers import OpenWatcher, has_births, run
+
 STAT, TOP = shutil.which("stat"), os.getcwd()
-IN_OPEN, IN_ISDIR = 0x20, 0x4000_0000
 GAP = "stat wasn't run, because the one that PATH leads to is inside the folder"
-libc = ctypes.CDLL(None)
 
 # Where each entry of PATH finds a `stat` to run. A relative entry is skipped.
 ENTRIES = {
@@ -29,15 +25,11 @@ def write_script(path, line):
     os.chmod(path, 0o755)
 
 
-def run(env, *arguments):
-    ran = subprocess.run([PROGRAM, *arguments], env=env, capture_output=True, text=True, timeout=60)
+def run_watched(env, *arguments):
+    ran = run(*arguments, env=env)
     assert Path("job/log").stat().st_size == 0, f"the job's stat was run under {env}"
-
-    events = os.read(watcher, 1 << 20)
-    while events:
-        _, mask, _, size = struct.unpack_from("iIII", events)
-        name, events = events[16 : 16 + size].rstrip(b"\0"), events[16 + size :]
-        assert mask & IN_ISDIR, f"{name} was opened under {env}"
+    opened = watcher.opened_files()
+    assert not opened, f"{opened} was opened under {env}"
     return ran
 
 
@@ -45,10 +37,10 @@ def check(entries, folder="job", variables={}):
     path = ":".join(TOP + entry if entry.startswith("/") else entry for entry in entries)
     env = {"PATH": path, **variables}
     found = next(filter(None, map(ENTRIES.get, entries)), None)
-    shown = run(env, "show", folder)
+    shown = run_watched(env, "show", folder)
     assert shown.returncode == 0 and (GAP in shown.stdout) == (found == "inside"), (env, shown)
-    asked = run(env, "before", folder, "at:2001-01-01T00:00:00Z", "born:log")
-    assert asked.returncode == (0 if found == "outside" and has_births else 3), (env, asked)
+    asked = run_watched(env, "before", folder, "at:2001-01-01T00:00:00Z", "born:log")
+    assert asked.returncode == (0 if found == "outside" and has_births() else 3), (env, asked)
 
 
 for folder in ["job/bin", "job/data", "job/linked", "job/nested/stat", "job2", "linked", "chained",
@@ -65,12 +57,8 @@ for link, target in {
     "current": "job",
 }.items():
     os.symlink(target, link)
-has_births = subprocess.check_output([STAT, "--format=%W", "job"]).strip() != b"0"
 
-watcher = libc.inotify_init1(os.O_NONBLOCK)
-for folder in [b"job", b"job/bin", b"job/data"]:
-    assert libc.inotify_add_watch(watcher, folder, IN_OPEN) >= 0
-
+watcher = OpenWatcher("job", "job/bin", "job/data")
 for entry in ENTRIES:
     check([entry, "/job2"])
 rng = random.Random(0)
@@ -85,4 +73,4 @@ for name, value in [("LD_PRELOAD", library), ("LD_AUDIT", library),
 
 # PATH comes to lead into the folder between the two walks.
 write_script("maker/stat", f"{shutil.which('ln')} -s job/bin late; exit")
-assert GAP in run({"PATH": f"{TOP}/late:{TOP}/maker"}, "show", "job").stdout
+assert GAP in run_watched({"PATH": f"{TOP}/late:{TOP}/maker"}, "show", "job").stdout

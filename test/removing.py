@@ -1,6 +1,5 @@
 #!/usr/bin/env python3
 """Removes or renames `work` while the first walk is in `inputs`, and so after it was listed."""
-import ctypes
 import os
 import select
 import shutil
@@ -8,21 +7,18 @@ import signal
 import subprocess
 from pathlib import Path
 
-PROGRAM = os.environ["PROGRAM"]
-IN_OPEN = 0x20
-libc = ctypes.CDLL(None)
+from helpers import PROGRAM, OpenWatcher
 
 
 def gaps_after(change):
-    watcher = libc.inotify_init1(0)
-    assert libc.inotify_add_watch(watcher, b"job/inputs", IN_OPEN) >= 0
+    watcher = OpenWatcher("job/inputs")
     with subprocess.Popen([PROGRAM, "show", "job"], stdout=subprocess.PIPE, text=True) as scan:
-        assert select.select([watcher], [], [], 60)[0]
+        assert select.select([watcher.descriptor], [], [], 60)[0]
         scan.send_signal(signal.SIGSTOP)
         change()
         scan.send_signal(signal.SIGCONT)
         lines = scan.communicate(timeout=60)[0].splitlines()
-    os.close(watcher)
+    os.close(watcher.descriptor)
 
     # On a busy machine the walk may have got to `work` first.
     if any(line.startswith("    2") and "  work" in line for line in lines):

@@ -3,15 +3,14 @@
 import fcntl
 import os
 import signal
-import subprocess
 import time
 from pathlib import Path
 
-PROGRAM = os.environ["PROGRAM"]
+from helpers import run
 
 
 def show(*arguments):
-    return subprocess.run([PROGRAM, "show", *arguments], capture_output=True, timeout=60)
+    return run("show", *arguments, text=False)
 
 
 def expect_saved(file, *options):

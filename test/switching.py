@@ -7,7 +7,8 @@ import sys
 from concurrent.futures import ProcessPoolExecutor
 from pathlib import Path
 
-PROGRAM = os.environ["PROGRAM"]
+from helpers import PROGRAM
+
 TOP = os.getcwd()
 RUNS = 150
 PLAIN, FRESH = "a regular file", "a folder that's made in job during the run"

@@ -3,16 +3,11 @@
 import os
 import pty
 import stat
-import subprocess
 import sys
 import time
 from pathlib import Path
 
-PROGRAM = os.environ["PROGRAM"]
-
-
-def run(*arguments):
-    return subprocess.run([PROGRAM, *arguments], capture_output=True, text=True, timeout=60)
+from helpers import run
 
 
 def make_tty(path):
